@@ -1,0 +1,55 @@
+// A slow and plain version of the spec's numbering, for tests to compare with. It calls none of
+// the program's code: it cuts each row and column into runs, and then sorts their first squares.
+
+pub type Kind = white | also_white | white_again | block | void  // Most squares are white.
+pub type Bar = no_bar | still_no_bar | top | right | bottom | left | all_round
+pub data Square { kind: Kind, bar: Bar }
+
+pub type Side = Int where 1 <= it <= 5
+pub data Sketch { width: Side, height: Side, squares: [[Square; 5]; 5] }
+
+// Each square is a row and a column, counted from 0.
+pub data Word { number: Int, is_across: Bool, squares: List<(Int, Int)> }
+
+pub fn Square.is_white(self) -> Bool { @kind is not :block | :void }
+pub fn Square.declares(self, side: Bar) -> Bool { @bar == side or @bar == :all_round }
+
+fn Sketch.runs(self, is_across: Bool) -> List<List<(Int, Int)>> {
+  (lines, length) = if is_across { (@height, @width) } else { (@width, @height) }
+  var runs = List<List<(Int, Int)>>()
+  for line in 0..lines {
+    var run = List<(Int, Int)>()
+    for offset in 0..length {
+      (row, column) = if is_across { (line, offset) } else { (offset, line) }
+      square = @squares[row][column]
+      if not square.is_white() or square.declares(if is_across { :left } else { :top }) {
+        runs.push(replace(edit run, []))
+      }
+
+      if square.is_white() { run.push((row, column)) }
+      if square.declares(if is_across { :right } else { :bottom }) {
+        runs.push(replace(edit run, []))
+      }
+    }
+
+    runs.push(run)
+  }
+
+  runs.filter(run => run.size >= 2)
+}
+
+pub fn Sketch.words(self) -> List<Word> {
+  starts = Set.of((@runs(true) + @runs(false)).map(run => run[0])).keys().sorted()
+  var words = List<Word>()
+  for index, start in starts {
+    for is_across in [true, false] {
+      for run in @runs(is_across) {
+        if run[0] == start {
+          words.push(Word { number: index + 1, is_across, squares: run })
+        }
+      }
+    }
+  }
+
+  words
+}
