@@ -88,6 +88,13 @@ pub fn Grid.numbered_squares(self) -> List<Position> {
   numbered
 }
 
+// The number of each square that has one.
+pub fn Grid.numbers(self) -> Map<Position, Int> {
+  var numbers = Map<Position, Int>()
+  for index, at in @numbered_squares() { numbers[at] = index + 1 }
+  numbers
+}
+
 // Every answer, in the order of their numbers, with across before down.
 pub fn Grid.answers(self) -> List<Answer> {
   var answers = List<Answer>()

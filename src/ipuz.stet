@@ -1,0 +1,128 @@
+// Reads the ipuz format. A cell that makes no sense is a fault, and reading goes on past it. A file
+// whose outline is wrong fails with a Refusal.
+import json { Node }
+import ./crossword { Cell, Crossword }
+import ./faults { Fault, excerpt, quoted }
+import ./grid { Position }
+
+const version_2 = "http://ipuz.org/v2"
+const crossword_kind = "http://ipuz.org/crossword"
+
+pub data Refusal { reason: Text }
+pub data Reading { crossword: Crossword, faults: List<Fault> }
+
+// `block` and `empty` are the marks that this file uses for such squares.
+type Reader { block: Text, empty: Text, faults: List<Fault> = [] }
+
+pub fn read(source: [u8]) -> Reading fails Refusal {
+  {
+    document = json.parse_with(without_wrapper(source), json.Options {})
+    read_document(document.root())
+  } catch json.Error(e) {
+    fail Refusal { reason: "{e}" }
+  }
+}
+
+// A file may wrap its JSON in `ipuz(…)`. That's blanked out, so that an error's position stays
+// true.
+fn without_wrapper(source: [u8]) -> List<u8> {
+  var plain = copy source
+  trimmed = (source.strip_prefix("\u{feff}") else source).trim()
+  if trimmed.starts_with("ipuz(") and (trimmed.ends_with(")") or trimmed.ends_with(");")) {
+    opening = source.find_bytes("ipuz(") else panic("the wrapper was just seen")
+    closing = source.find_last(')') else panic("the wrapper was just seen")
+    for at in opening..opening + "ipuz(".size { plain[at] = ' ' }
+    plain.truncate(closing)
+  }
+
+  plain
+}
+
+fn read_document(root: Node) -> Reading {
+  require_crossword(root)
+  width = root.at("dimensions").at("width").int(min: 1)
+  height = root.at("dimensions").at("height").int(min: 1)
+
+  var reader = Reader {
+    block: read_mark(root.at("block"), "#"),
+    empty: read_mark(root.at("empty"), "0"),
+  }
+
+  if reader.block == reader.empty {
+    fail Refusal { reason: "block and empty are both {quoted(reader.block)}" }
+  }
+
+  cells = read_rows(root.at("puzzle"), (node, at) => reader.read_cell(node, at))
+  Reading { crossword: Crossword { width, height, cells }, faults: reader.faults }
+}
+
+fn require_crossword(root: Node) {
+  version = root.at("version").text()
+  if version != version_2 {
+    fail Refusal { reason: "the version is {quoted(version)}, and not {quoted(version_2)}" }
+  }
+
+  kinds = root.at("kind").list(1, f: kind => kind.text())
+  if not kinds.any(kind => is_crossword(kind)) {
+    fail Refusal { reason: "the kind is {quoted(kinds[0])}, and only crosswords can be checked" }
+  }
+}
+
+// A kind may go on to name a variety and a version, as in …/crossword/crypticcrossword#1.
+fn is_crossword(kind: Str) -> Bool {
+  rest = kind.strip_prefix(crossword_kind) else return false
+  rest.is_empty() or rest.starts_with("#") or rest.starts_with("/")
+}
+
+fn read_mark(node: Node, standard: Str) -> Text {
+  if not node.has_value() { return standard }
+  scalar(node) else fail node.error("must be a string or a number")
+}
+
+// The text of a string or a number. Files write 1 and "1" alike, so the two aren't told apart.
+fn scalar(node: Node) -> Text? {
+  match node.value() {
+    :text(text) | :number(text) => text
+    else => none
+  }
+}
+
+fn read_rows<T>(grid: Node, read_square: fn(Node, Position) -> T) -> List<List<T>> {
+  var rows = List<List<T>>()
+  for row in grid.items() {
+    var squares = List<T>()
+    for node in row.items() {
+      squares.push(read_square(node, Position { row: rows.size, column: squares.size }))
+    }
+
+    rows.push(squares)
+  }
+
+  rows
+}
+
+fn Reader.cannot_read(edit self, at: Position?, what: Str, node: Node) {
+  @faults.push(Fault { at, message: "can't read {excerpt(node.json())} as {what}" })
+}
+
+fn Reader.read_cell(edit self, node: Node, at: Position) -> Cell {
+  @read_plain_cell(if node.value() is :object(_) { node.at("cell") } else { node }, at)
+}
+
+fn Reader.read_plain_cell(edit self, node: Node, at: Position) -> Cell {
+  match node.value() {
+    :missing => Cell { kind: :playable }
+    :null => Cell { kind: :void }
+    :text(text) | :number(text) => if text == @block {
+      Cell { kind: :block }
+    } else if text == @empty or text.is_blank() {
+      Cell { kind: :playable }
+    } else {
+      Cell { kind: :playable, label: text }
+    }
+    else => {
+      @cannot_read(at, "a puzzle cell", node)
+      Cell { kind: :playable }
+    }
+  }
+}

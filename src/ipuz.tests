@@ -1,0 +1,75 @@
+import ./samples { file_of }
+
+fn reading_of(members: Str) -> Reading { read(file_of(1, 1, members)) }
+fn cell_of(cell: Str) -> Cell { reading_of("\"puzzle\": [[{cell}]]").crossword.cells[0][0] }
+
+fn refusal_of(file: Str) -> Text {
+  _ = read(file) catch refusal { return refusal.reason }
+  "not refused"
+}
+
+const tiny = file_of(1, 1, `"puzzle": [[0]]`)
+
+test "a cell means the same whether it's plain or an object" {
+  (written, cell) = each(
+    (`null`, Cell { kind: :void }),
+    (`"#"`, Cell { kind: :block }),
+    (`0`, Cell { kind: :playable }),
+    (`"0"`, Cell { kind: :playable }),
+    (`""`, Cell { kind: :playable }),
+    (`7`, Cell { kind: :playable, label: "7" }),
+    (`"7"`, Cell { kind: :playable, label: "7" }),
+  )
+  expect cell_of(written) == cell
+  expect cell_of("\{\"cell\": {written}}") == cell
+}
+
+expect cell_of(`{}`) == Cell { kind: :playable }
+
+test "a file may choose its own marks" {
+  cells = reading_of(`"block": "*", "empty": ":", "puzzle": [["*", ":", "#"]]`).crossword.cells
+  expect cells[0]
+    == [Cell { kind: :block }, Cell { kind: :playable }, Cell { kind: :playable, label: "#" }]
+}
+
+test "a cell that can't be read is a fault, and counts as playable" {
+  reading = reading_of(`"puzzle": [[0, true], [{"cell": [1]}]]`)
+  expect reading.faults.map(fault => fault.line()) == [
+    "row 1, column 2: can't read true as a puzzle cell",
+    "row 2, column 1: can't read [1] as a puzzle cell",
+  ]
+  expect reading.crossword.cells[0][1].kind == :playable
+}
+
+test "the JSON may have a wrapper or a byte-order mark" {
+  expect read(each("ipuz({tiny})", " ipuz({tiny});\n", "\u{feff}{tiny}", "\u{feff}ipuz({tiny})"))
+    == read(tiny)
+}
+
+test "any variety of crossword is read" {
+  kind = each("crossword", "crossword#2", "crossword/crypticcrossword#1")
+  expect refusal_of(tiny.replace("crossword#1", kind)) == "not refused"
+}
+
+test "other versions and kinds are refused" {
+  expect refusal_of(tiny.replace("v2", "v1"))
+    == `the version is "http://ipuz.org/v1", and not "http://ipuz.org/v2"`
+  kind = each("sudoku#1", "crosswordish#1")
+  expect refusal_of(tiny.replace("crossword#1", kind))
+    == "the kind is \"http://ipuz.org/{kind}\", and only crosswords can be checked"
+}
+
+test "a file whose outline is wrong is refused" {
+  expect refusal_of("\{\n  ?") == "must be JSON, but has a syntax error at line 2, column 3"
+  expect refusal_of("ipuz(?)") == "must be JSON, but has a syntax error at byte 5"
+  expect refusal_of("[]") == "must be an object"
+  expect refusal_of(file_of(0, 1, `"puzzle": []`))
+    == `"dimensions.width": must be a whole number, 1 or more`
+  expect refusal_of(file_of(1, 1, `"title": "No grid"`)) == `"puzzle": is needed`
+  expect refusal_of(file_of(1, 1, `"puzzle": [0]`)) == `"puzzle[0]": must be a list`
+  expect refusal_of(file_of(1, 1, `"puzzle": [[0]], "puzzle": [[1]]`))
+    == "has a duplicate key in an object"
+  expect refusal_of(file_of(1, 1, `"block": [], "puzzle": [[0]]`))
+    == `"block": must be a string or a number`
+  expect refusal_of(file_of(1, 1, `"block": 0, "puzzle": [[0]]`)) == `block and empty are both "0"`
+}
