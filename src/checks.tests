@@ -46,3 +46,10 @@ test "a square that stands alone has no number" {
   expect number_faults_in(`[[1, "#", 1, 0, null, 0]]`)
     == ["row 1, column 1: is numbered 1, but no answer begins here"]
 }
+
+test "a bar begins a new answer, whichever neighbor declares it" {
+  expect number_faults_in(`[[1, {"style": {"barred": "R"}}, 2, 0]]`) == []
+  expect number_faults_in(`[[1, 0, {"cell": 2, "style": {"barred": "L"}}, 0]]`) == []
+  expect number_faults_in(`[[1], [{"style": {"barred": "B"}}], [0], [0]]`)
+    == ["row 3, column 1: has no number, but should be 2"]
+}

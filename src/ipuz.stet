@@ -1,9 +1,12 @@
 // Reads the ipuz format. A cell that makes no sense is a fault, and reading goes on past it. A file
 // whose outline is wrong fails with a Refusal.
+part ipuz_styles
+
 import json { Node }
 import ./crossword { Cell, Crossword }
 import ./faults { Fault, excerpt, quoted }
-import ./grid { Position }
+import ./grid { Position, Sides }
+import ./style { Style }
 
 const version_2 = "http://ipuz.org/v2"
 const crossword_kind = "http://ipuz.org/crossword"
@@ -12,7 +15,7 @@ pub data Refusal { reason: Text }
 pub data Reading { crossword: Crossword, faults: List<Fault> }
 
 // `block` and `empty` are the marks that this file uses for such squares.
-type Reader { block: Text, empty: Text, faults: List<Fault> = [] }
+type Reader { block: Text, empty: Text, styles: Map<Text, Style> = Map(), faults: List<Fault> = [] }
 
 pub fn read(source: [u8]) -> Reading fails Refusal {
   {
@@ -52,8 +55,12 @@ fn read_document(root: Node) -> Reading {
     fail Refusal { reason: "block and empty are both {quoted(reader.block)}" }
   }
 
+  reader.read_named_styles(root.at("styles"))
   cells = read_rows(root.at("puzzle"), (node, at) => reader.read_cell(node, at))
-  Reading { crossword: Crossword { width, height, cells }, faults: reader.faults }
+  Reading {
+    crossword: Crossword { width, height, cells, named_styles: reader.styles },
+    faults: reader.faults,
+  }
 }
 
 fn require_crossword(root: Node) {
@@ -106,7 +113,9 @@ fn Reader.cannot_read(edit self, at: Position?, what: Str, node: Node) {
 }
 
 fn Reader.read_cell(edit self, node: Node, at: Position) -> Cell {
-  @read_plain_cell(if node.value() is :object(_) { node.at("cell") } else { node }, at)
+  if node.value() is not :object(_) { return @read_plain_cell(node, at) }
+  plain = @read_plain_cell(node.at("cell"), at)
+  Cell { ..plain, style: @read_style(node.at("style"), at) }
 }
 
 fn Reader.read_plain_cell(edit self, node: Node, at: Position) -> Cell {

@@ -73,3 +73,45 @@ test "a file whose outline is wrong is refused" {
     == `"block": must be a string or a number`
   expect refusal_of(file_of(1, 1, `"block": 0, "puzzle": [[0]]`)) == `block and empty are both "0"`
 }
+
+test "a cell keeps its number and all of its style" {
+  cell = cell_of(
+    `{"cell": 4, "style": {"barred": "LT", "shapebg": "circle", "color": "FF0000", "mark": {"TR": "a"}}}`
+  )
+  expect cell.label == "4"
+  expect cell.style == Style {
+    bars: Sides { top: true, left: true },
+    is_circled: true,
+    is_shaded: true,
+    details: [`color "FF0000"`, `mark {"TR":"a"}`],
+  }
+
+  expect cell_of(`{"style": {"highlight": true}}`).style == Style { is_shaded: true }
+  expect cell_of(`{"style": {"highlight": false, "color": null}}`).style == Style {}
+  expect cell_of(`{"style": {"shapebg": "star"}}`).style == Style { details: [`shapebg "star"`] }
+}
+
+test "a cell may name its style" {
+  crossword = reading_of("""
+    "styles": \{"wall": \{"barred": "R"}, "gold": \{"color": "FFD700", "shapebg": "circle"}},
+    "puzzle": [[\{"style": "wall"}, \{"style": "gold"}]]
+    """).crossword
+  expect crossword.cells[0].map(cell => cell.style) == [
+    Style { bars: Sides { right: true } },
+    Style { is_circled: true, is_shaded: true, details: [`style "gold"`] },
+  ]
+  expect crossword.named_styles["gold"].details == [`color "FFD700"`]
+}
+
+test "a style that's undefined or can't be read is a fault" {
+  reading = reading_of("""
+    "styles": \{"odd": 5},
+    "puzzle": [[\{"style": "wall"}, \{"style": \{"barred": "left"}}, \{"style": []}]]
+    """)
+  expect reading.faults.map(fault => fault.line()) == [
+    `can't read 5 as a style`,
+    `row 1, column 1: has the style "wall", which isn't defined`,
+    `row 1, column 2: can't read "left" as bars, which are any of T, R, B and L`,
+    `row 1, column 3: can't read [] as a style`,
+  ]
+}
