@@ -53,3 +53,65 @@ test "a bar begins a new answer, whichever neighbor declares it" {
   expect number_faults_in(`[[1], [{"style": {"barred": "B"}}], [0], [0]]`)
     == ["row 3, column 1: has no number, but should be 2"]
 }
+
+fn solution_faults_in(puzzle: Str, solution: Str) -> List<Text> {
+  crossword = crossword_of(1, 1, "\"puzzle\": {puzzle}, \"solution\": {solution}")
+  lines(solution_faults(crossword, crossword.grid()))
+}
+
+test "the solution has to be there, and to match the dimensions" {
+  expect solution_faults_in(`[[1, 0]]`, `null`) == ["the file has no solution grid"]
+  expect solution_faults_in(`[[1, 0, "#"]]`, `[["A"]]`) == [
+    "row 1, column 2: is playable in the puzzle, but missing from the solution",
+    "row 1, column 3: is a block in the puzzle, but missing from the solution",
+  ]
+  expect lines(size_faults(crossword_of(1, 1, `"puzzle": [[0]], "solution": [["A", "#"]]`)))
+    == ["row 1 of the solution has 2 squares, but the width is 1"]
+}
+
+test "every playable square needs a solution" {
+  filled = each(`"A"`, `"HEART"`, `7`, `["A", "B"]`, `{"value": "A"}`, `{"Across": "A"}`)
+  expect solution_faults_in(`[[1, 0]]`, "[[\"A\", {filled}]]") == []
+}
+
+test "an empty square isn't a solution, however it's written" {
+  blank = each(`0`, `"0"`, `""`, `" "`, `"\u00a0"`, `[]`, `[0]`, `{}`, `{"value": 0}`)
+  expect solution_faults_in(`[[1, 0]]`, "[[\"A\", {blank}]]")
+    == ["row 1, column 2: has no solution"]
+}
+
+test "a solution for one direction doesn't do for the other" {
+  expect solution_faults_in(`[[1, 0]]`, `[["A", {"Down": "B"}]]`)
+    == ["row 1, column 2: has no solution for its across answer"]
+}
+
+test "blocks and voids have to line up" {
+  kinds = [(`0`, `"A"`, "playable"), (`"#"`, `"#"`, "a block"), (`null`, `null`, "a void")]
+  (cell, _, in_puzzle) = kinds[each(0..3)]
+  (_, value, in_solution) = kinds[each(0..3)]
+  found = solution_faults_in(
+    each("[[{cell}]]", "[[\{\"cell\": {cell}}]]"),
+    each("[[{value}]]", "[[\{\"value\": {value}}]]"),
+  )
+  if in_puzzle == in_solution {
+    expect found == []
+  } else {
+    expect found
+      == ["row 1, column 1: is {in_puzzle} in the puzzle, but {in_solution} in the solution"]
+  }
+}
+
+test "a given value has to be a solution" {
+  expect solution_faults_in(`[[{"value": "é"}, {"value": "B"}]]`, `[["É", ["A", "B"]]]`) == []
+  expect solution_faults_in(`[[{"value": "B"}]]`, `[["A"]]`)
+    == [`row 1, column 1: is given as "B", but its solution is "A"`]
+}
+
+test "a bar in the solution grid splits an answer too" {
+  crossword = crossword_of(
+    4,
+    1,
+    `"puzzle": [[1, 0, 2, 0]], "solution": [["A", {"value": "B", "style": {"barred": "R"}}, "C", "D"]]`,
+  )
+  expect number_faults(crossword, crossword.grid().numbers()) == []
+}

@@ -1,19 +1,54 @@
 // A crossword as its file gives it, right or wrong.
-import ./grid { Grid, Kind, Square }
+import ./grid { Direction, Grid, Kind, Position, Square }
 import ./style { Style }
 
-// A square of the puzzle grid. `label` is the number that the file gives it, which may be any text.
-pub data Cell { kind: Kind, label: Text? = none, style: Style = Style {} }
+// A square of the puzzle grid.
+pub data Cell {
+  kind: Kind,
+  label: Text? = none,  // The number that the file gives it, which may be any text.
+  given: Text? = none,  // What's filled in for the solver from the start.
+  style: Style = Style {},
+}
+
+// A square of the solution grid. It may accept several values, and other ones in each direction.
+pub data Solution {
+  kind: Kind,
+  across: List<Text> = [],
+  down: List<Text> = [],
+  style: Style = Style {},
+}
 
 pub data Crossword {
   width: Int,
   height: Int,
   cells: List<List<Cell>>,
+  solution: List<List<Solution>>?,
   named_styles: Map<Text, Style>,
+}
+
+pub fn Solution.values(self, direction: Direction) -> [Text] {
+  match direction {
+    :across => @across
+    :down => @down
+  }
+}
+
+pub fn Crossword.solution_at(self, at: Position) -> read Solution? {
+  rows = try @solution
+  (try rows.get(at.row)).get(at.column)
+}
+
+// A square of the puzzle has the styles that both grids give it.
+pub fn Crossword.style_at(self, at: Position) -> Style {
+  style = @cells[at.row][at.column].style
+  if @solution_at(at) is some(solution) { style.combined_with(solution.style) } else { style }
 }
 
 pub fn Crossword.grid(self) -> Grid {
   Grid {
-    rows: @cells.map(row => row.map(cell => Square { kind: cell.kind, bars: cell.style.bars })),
+    rows: List.filled_by(@cells.size, row => List.filled_by(@cells[row].size, column => Square {
+      kind: @cells[row][column].kind,
+      bars: @style_at(Position { row, column }).bars,
+    })),
   }
 }

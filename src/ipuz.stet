@@ -1,9 +1,10 @@
 // Reads the ipuz format. A cell that makes no sense is a fault, and reading goes on past it. A file
 // whose outline is wrong fails with a Refusal.
-part ipuz_styles
+part ipuz_solution, ipuz_styles
 
 import json { Node }
-import ./crossword { Cell, Crossword }
+import unicode
+import ./crossword { Cell, Crossword, Solution }
 import ./faults { Fault, excerpt, quoted }
 import ./grid { Position, Sides }
 import ./style { Style }
@@ -57,8 +58,14 @@ fn read_document(root: Node) -> Reading {
 
   reader.read_named_styles(root.at("styles"))
   cells = read_rows(root.at("puzzle"), (node, at) => reader.read_cell(node, at))
+  solution = if root.at("solution").has_value() {
+    some(read_rows(root.at("solution"), (node, at) => reader.read_solution(node, at)))
+  } else {
+    none
+  }
+
   Reading {
-    crossword: Crossword { width, height, cells, named_styles: reader.styles },
+    crossword: Crossword { width, height, cells, solution, named_styles: reader.styles },
     faults: reader.faults,
   }
 }
@@ -108,6 +115,8 @@ fn read_rows<T>(grid: Node, read_square: fn(Node, Position) -> T) -> List<List<T
   rows
 }
 
+fn Reader.is_empty_mark(self, text: Str) -> Bool { text == @empty or unicode.trim(text).is_empty() }
+
 fn Reader.cannot_read(edit self, at: Position?, what: Str, node: Node) {
   @faults.push(Fault { at, message: "can't read {excerpt(node.json())} as {what}" })
 }
@@ -115,7 +124,18 @@ fn Reader.cannot_read(edit self, at: Position?, what: Str, node: Node) {
 fn Reader.read_cell(edit self, node: Node, at: Position) -> Cell {
   if node.value() is not :object(_) { return @read_plain_cell(node, at) }
   plain = @read_plain_cell(node.at("cell"), at)
-  Cell { ..plain, style: @read_style(node.at("style"), at) }
+  given = @read_given(node.at("value"), at)
+  Cell { ..plain, given, style: @read_style(node.at("style"), at) }
+}
+
+fn Reader.read_given(edit self, node: Node, at: Position) -> Text? {
+  if not node.has_value() { return none }
+  value = scalar(node) else {
+    @cannot_read(at, "a given value", node)
+    return none
+  }
+
+  if @is_empty_mark(value) { none } else { value }
 }
 
 fn Reader.read_plain_cell(edit self, node: Node, at: Position) -> Cell {
@@ -124,7 +144,7 @@ fn Reader.read_plain_cell(edit self, node: Node, at: Position) -> Cell {
     :null => Cell { kind: :void }
     :text(text) | :number(text) => if text == @block {
       Cell { kind: :block }
-    } else if text == @empty or text.is_blank() {
+    } else if @is_empty_mark(text) {
       Cell { kind: :playable }
     } else {
       Cell { kind: :playable, label: text }

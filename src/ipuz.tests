@@ -115,3 +115,30 @@ test "a style that's undefined or can't be read is a fault" {
     `row 1, column 3: can't read [] as a style`,
   ]
 }
+
+test "a solution keeps its values and style" {
+  reading = reading_of("""
+    "empty": ".", "puzzle": [],
+    "solution": [[0, \{"value": ["A", "B"], "Down": "C", "style": \{"highlight": true}}]]
+    """)
+  expect reading.crossword.solution == [
+    [
+      Solution { kind: :playable, across: ["0"], down: ["0"] },
+      Solution {
+        kind: :playable,
+        across: ["A", "B"],
+        down: ["C"],
+        style: Style { is_shaded: true },
+      },
+    ],
+  ]
+}
+
+test "a value that can't be read is a fault" {
+  reading = reading_of(`"puzzle": [[{"value": []}]], "solution": [[true, ["A", "#"]]]`)
+  expect reading.faults.map(fault => fault.line()) == [
+    `row 1, column 1: can't read [] as a given value`,
+    `row 1, column 1: can't read true as a solution`,
+    `row 1, column 2: can't read "#" as a solution`,
+  ]
+}

@@ -17,11 +17,8 @@ test "a sound crossword exits with 0, from a file or standard input" with scenar
 
 test "a faulty crossword exits with 1" with scenarios {
   with_tool(() => {
-    expect run_command("-", input: sound.replace(`"puzzle": [["#"]]`, `"puzzle": [["#"], ["#"]]`))
-      == CommandResult {
-        exit_code: 1,
-        stdout: "1 fault:\n  the puzzle has 2 rows, but the height is 1\n",
-      }
+    expect run_command("-", input: file_of(1, 1, `"puzzle": [["#"]]`))
+      == CommandResult { exit_code: 1, stdout: "1 fault:\n  the file has no solution grid\n" }
   })
 }
 

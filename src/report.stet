@@ -10,8 +10,10 @@ pub fn check(source: [u8]) -> Report fails ipuz.Refusal {
   reading = ipuz.read(source)
   crossword = reading.crossword
   grid = crossword.grid()
-  found =
-    checks.size_faults(crossword) + reading.faults + checks.number_faults(crossword, grid.numbers())
+  found = checks.size_faults(crossword)
+    + reading.faults
+    + checks.number_faults(crossword, grid.numbers())
+    + checks.solution_faults(crossword, grid)
   Report { faults: faults.in_reading_order(found) }
 }
 

@@ -9,3 +9,17 @@ pub data Style {
   is_shaded: Bool = false,
   details: List<Text> = [],
 }
+
+pub fn Style.combined_with(self, other: Style) -> Style {
+  Style {
+    bars: Sides {
+      top: @bars.top or other.bars.top,
+      right: @bars.right or other.bars.right,
+      bottom: @bars.bottom or other.bars.bottom,
+      left: @bars.left or other.bars.left,
+    },
+    is_circled: @is_circled or other.is_circled,
+    is_shaded: @is_shaded or other.is_shaded,
+    details: Set.of(@details + other.details).keys(),
+  }
+}
