@@ -4,21 +4,25 @@ import ./samples { file_of }
 
 const sound = file_of(1, 1, `"puzzle": [["#"]], "solution": [["#"]]`)
 
+const drawn = "    1\n  ┌───┐\n  │███│\n1 │███│\n  └───┘\n"
+
 fn with_tool(scene: fn()) {
   scenarios.run(main, autostart: false, files: [("sound.ipuz", sound)], scene)
 }
 
 test "a sound crossword exits with 0, from a file or standard input" with scenarios {
   with_tool(() => {
-    expect run_command("sound.ipuz") == CommandResult { stdout: "No faults.\n" }
+    expect run_command("sound.ipuz") == CommandResult { stdout: "No faults.\n\n{drawn}" }
     expect run_command("-", input: sound) == run_command("sound.ipuz")
   })
 }
 
 test "a faulty crossword exits with 1" with scenarios {
   with_tool(() => {
-    expect run_command("-", input: file_of(1, 1, `"puzzle": [["#"]]`))
-      == CommandResult { exit_code: 1, stdout: "1 fault:\n  the file has no solution grid\n" }
+    expect run_command("-", input: file_of(1, 1, `"puzzle": [["#"]]`)) == CommandResult {
+      exit_code: 1,
+      stdout: "1 fault:\n  the file has no solution grid\n\n{drawn}",
+    }
   })
 }
 

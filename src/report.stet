@@ -3,8 +3,9 @@ import printf
 import ./checks
 import ./faults { Fault }
 import ./ipuz
+import ./picture
 
-pub data Report { faults: List<Fault> }
+pub data Report { faults: List<Fault>, picture: List<Text> }
 
 pub fn check(source: [u8]) -> Report fails ipuz.Refusal {
   reading = ipuz.read(source)
@@ -14,12 +15,18 @@ pub fn check(source: [u8]) -> Report fails ipuz.Refusal {
     + reading.faults
     + checks.number_faults(crossword, grid.numbers())
     + checks.solution_faults(crossword, grid)
-  Report { faults: faults.in_reading_order(found) }
+  faulty = Set.of(found.filter_map(fault => fault.at))
+  Report { faults: faults.in_reading_order(found), picture: picture.lines(crossword, grid, faulty) }
 }
 
+// Much of this comes from the file, so control characters are replaced in all of it.
 pub fn Report.text(self) -> Text {
   var text = ""
-  for line in @fault_lines() { text.add("{printf.replace_control_chars(line)}\n") }
+  for section in [@fault_lines(), @picture] {
+    if not text.is_empty() and not section.is_empty() { text.add("\n") }
+    for line in section { text.add("{printf.replace_control_chars(line)}\n") }
+  }
+
   text
 }
 

@@ -1,0 +1,109 @@
+// Decides what each square of the drawing shows, and lists below it what wouldn't fit.
+import json
+import printf
+import unicode
+import ./crossword { Crossword, Solution }
+import ./drawing { Face }
+import ./grid { Grid, Position }
+
+const max_value_width = 8
+
+table Mark | legend: Str {
+  circled  | "( ) circled"
+  shaded   | "░ highlighted or colored"
+  unsolved | "? no solution"
+  detailed | "* see below"
+  faulty   | "! fault"
+}
+
+type Picture { used: Set<Mark> = Set(), details: List<Text> = [] }
+
+// The numbers that are drawn are the right ones, whatever the file says.
+pub fn lines(crossword: Crossword, grid: Grid, faulty: Set<Position>) -> List<Text> {
+  numbers = grid.numbers()
+  var picture = Picture {}, faces = List<List<Face>>()
+  for row, cells in crossword.cells {
+    var row_faces = List<Face>()
+    for column in 0..cells.size {
+      at = Position { row, column }
+      row_faces.push(picture.face(crossword, at, numbers.get(at), faulty.has(at)))
+    }
+
+    faces.push(row_faces)
+  }
+
+  var result = drawing.draw(grid, faces)
+  legend = Mark.all.filter(mark => picture.used.has(mark)).map(mark => mark.legend)
+  if not legend.is_empty() { result.push(legend.join("   ")) }
+  for detail in picture.details { result.push("* {detail}") }
+  for name, style in crossword.named_styles {
+    if not style.details.is_empty() {
+      result.push("* style {json.quote(name)}: {style.details.join(", ")}")
+    }
+  }
+
+  result
+}
+
+fn Picture.face(
+  edit self,
+  crossword: Crossword,
+  at: Position,
+  number: Int?,
+  is_faulty: Bool,
+) -> Face {
+  cell = crossword.cells[at.row][at.column]
+  style = crossword.style_at(at)
+  var face = Face {}, details = List<Text>()
+  if cell.given is some(given) { details.push("given {json.quote(given)}") }
+  match cell.kind {
+    :playable => {
+      value = @value_text(crossword.solution_at(at))
+      face.center = unicode.truncate(printf.replace_control_chars(value), max_value_width)
+      if face.center != value { details.push("solution {json.quote(value)}") }
+    }
+    :block => face.fill = '█'
+    :void => {}
+  }
+
+  if style.is_circled {
+    face.center = "({unicode.pad_end(face.center, 1)})"
+    @used.add(:circled)
+  }
+
+  if style.is_shaded and cell.kind == :block {
+    details.push("shaded")
+  } else if style.is_shaded {
+    face.fill = '░'
+    @used.add(:shaded)
+  }
+
+  details.extend(style.details)
+  if number is some(n) { face.heading = "{n}" }
+  if not details.is_empty() {
+    face.heading.add("*")
+    @used.add(:detailed)
+    @details.push("{at}: {details.join(", ")}")
+  }
+
+  if is_faulty {
+    face.heading.add("!")
+    @used.add(:faulty)
+  }
+
+  face
+}
+
+// Such as A, or A/B for alternatives, or A→B↓ if the two directions differ.
+fn Picture.value_text(edit self, found: read Solution?) -> Text {
+  if found is some(solution) and not (solution.across.is_empty() and solution.down.is_empty()) {
+    across = solution.across.join("/")
+    down = solution.down.join("/")
+    if across == down { return across }
+    return (if across.is_empty() { "" } else { "{across}→" })
+      + (if down.is_empty() { "" } else { "{down}↓" })
+  }
+
+  @used.add(:unsolved)
+  "?"
+}

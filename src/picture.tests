@@ -1,0 +1,75 @@
+import ./ipuz
+import ./samples { file_of }
+
+fn picture_of(members: Str, faulty: [Position] = []) -> Text {
+  crossword = ipuz.read(file_of(1, 1, members)).crossword
+  lines(crossword, crossword.grid(), Set.of(faulty)).join("\n")
+}
+
+test "squares show the right numbers, their solutions and their faults" {
+  members = `"puzzle": [[9, 2], ["#", 0]], "solution": [["A", {"value": "T"}], ["#", 0]]`
+  expect picture_of(members, [Position { row: 0, column: 0 }]) == """
+        1   2
+      ┌───┬───┐
+      │1! │2  │
+    1 │ A │ T │
+      ├───┼───┤
+      │███│   │
+    2 │███│ ? │
+      └───┴───┘
+    ? no solution   ! fault
+    """
+}
+
+test "styles from both grids are drawn, and what can't be drawn is listed" {
+  members = """
+    "styles": \{"gold": \{"color": "FFD700"}},
+    "puzzle": [[\{"style": \{"shapebg": "circle"}}, \{"value": "B", "style": \{"shapebg": "star"}},
+      \{"style": "gold"}]],
+    "solution": [[\{"value": "A", "style": \{"highlight": true}}, "B", \{"value": "C", "style": "gold"}]]
+    """
+  expect picture_of(members) == """
+        1   2   3
+      ┌───┬───┬───┐
+      │1░░│*  │*░░│
+    1 │(A)│ B │░C░│
+      └───┴───┴───┘
+    ( ) circled   ░ highlighted or colored   * see below
+    * row 1, column 2: given "B", shapebg "star"
+    * row 1, column 3: style "gold"
+    * style "gold": color "FFD700"
+    """
+}
+
+test "a block and a void keep their styles" {
+  members = """
+    "puzzle": [[\{"cell": "#", "style": \{"highlight": true, "barred": "R"}},
+      \{"cell": null, "style": \{"shapebg": "circle"}}]]
+    """
+  expect picture_of(members) == """
+        1   2
+      ┌───┒
+      │*██┃
+    1 │███┃( )
+      └───┚
+    ( ) circled   * see below
+    * row 1, column 1: shaded
+    """
+}
+
+test "a square shows all of its values, here or below" {
+  members = """
+    "puzzle": [[1, 0, 0, 0, 0]],
+    "solution": [["HEART", ["A", "B"], \{"Across": "C", "Down": "D"}, "SUPERCALIFRAGILISTIC", "\\u001b"]]
+    """
+  expect picture_of(members) == """
+         1    2   3      4      5
+      ┌─────┬───┬────┬────────┬───┐
+      │1    │   │    │*       │*  │
+    1 │HEART│A/B│C→D↓│SUPERCA…│ � │
+      └─────┴───┴────┴────────┴───┘
+    * see below
+    * row 1, column 4: solution "SUPERCALIFRAGILISTIC"
+    * row 1, column 5: solution "\\u001b"
+    """
+}
