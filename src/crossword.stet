@@ -18,11 +18,25 @@ pub data Solution {
   style: Style = Style {},
 }
 
+// How a clue names an answer, which may not exist.
+pub data Entry { number: Int, direction: Direction }
+
+Entry is Shown {
+  fn text(self) -> Text { "{@number} {@direction.title}" }
+}
+
+pub data Clue {
+  place: Text,  // Where it is in the file, such as "clue 2 in the Across list".
+  entry: Entry,
+  is_blank: Bool,
+}
+
 pub data Crossword {
   width: Int,
   height: Int,
   cells: List<List<Cell>>,
   solution: List<List<Solution>>?,
+  clues: List<Clue>,
   named_styles: Map<Text, Style>,
 }
 

@@ -1,22 +1,36 @@
 // Reads the ipuz format. A cell that makes no sense is a fault, and reading goes on past it. A file
 // whose outline is wrong fails with a Refusal.
-part ipuz_solution, ipuz_styles
+part ipuz_clues, ipuz_solution, ipuz_styles
 
 import json { Node }
 import unicode
-import ./crossword { Cell, Crossword, Solution }
+import ./crossword { Cell, Clue, Crossword, Entry, Solution }
 import ./faults { Fault, excerpt, quoted }
-import ./grid { Position, Sides }
+import ./grid { Direction, Position, Sides }
 import ./style { Style }
 
 const version_2 = "http://ipuz.org/v2"
 const crossword_kind = "http://ipuz.org/crossword"
 
+// Fields that could disagree with the grid, unlike an author's name or a date.
+const unchecked_fields: List<Text> = [
+  "saved", "zones", "answer", "answers", "enumeration", "enumerations", "misses", "charset",
+  "checksum",
+]
+
 pub data Refusal { reason: Text }
-pub data Reading { crossword: Crossword, faults: List<Fault> }
+
+// `unchecked` names the parts of the file that this program doesn't look at.
+pub data Reading { crossword: Crossword, faults: List<Fault>, unchecked: List<Text> }
 
 // `block` and `empty` are the marks that this file uses for such squares.
-type Reader { block: Text, empty: Text, styles: Map<Text, Style> = Map(), faults: List<Fault> = [] }
+type Reader {
+  block: Text,
+  empty: Text,
+  styles: Map<Text, Style> = Map(),
+  faults: List<Fault> = [],
+  unchecked: List<Text> = [],
+}
 
 pub fn read(source: [u8]) -> Reading fails Refusal {
   {
@@ -64,9 +78,15 @@ fn read_document(root: Node) -> Reading {
     none
   }
 
+  clues = reader.read_clues(root.at("clues"))
+  for name in unchecked_fields {
+    if root.at(name).has_value() { reader.unchecked.push(quoted(name)) }
+  }
+
   Reading {
-    crossword: Crossword { width, height, cells, solution, named_styles: reader.styles },
+    crossword: Crossword { width, height, cells, solution, clues, named_styles: reader.styles },
     faults: reader.faults,
+    unchecked: reader.unchecked,
   }
 }
 

@@ -17,6 +17,15 @@ test "a sound crossword exits with 0, from a file or standard input" with scenar
   })
 }
 
+test "what wasn't checked is named, and isn't a fault" with scenarios {
+  file = sound.replace(`"puzzle"`, `"saved": [["#"]], "clues": {"Diagonal": []}, "puzzle"`)
+  with_tool(() => {
+    expect run_command("-", input: file) == CommandResult {
+      stdout: "No faults.\n\nNot checked: the \"Diagonal\" clues, \"saved\".\n\n{drawn}",
+    }
+  })
+}
+
 test "a faulty crossword exits with 1" with scenarios {
   with_tool(() => {
     expect run_command("-", input: file_of(1, 1, `"puzzle": [["#"]]`)) == CommandResult {

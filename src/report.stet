@@ -1,11 +1,12 @@
 // Runs every check on a file, and words the result.
 import printf
 import ./checks
+import ./clues
 import ./faults { Fault }
 import ./ipuz
 import ./picture
 
-pub data Report { faults: List<Fault>, picture: List<Text> }
+pub data Report { faults: List<Fault>, unchecked: List<Text>, picture: List<Text> }
 
 pub fn check(source: [u8]) -> Report fails ipuz.Refusal {
   reading = ipuz.read(source)
@@ -15,14 +16,19 @@ pub fn check(source: [u8]) -> Report fails ipuz.Refusal {
     + reading.faults
     + checks.number_faults(crossword, grid.numbers())
     + checks.solution_faults(crossword, grid)
+    + clues.clue_faults(crossword, grid.answers())
   faulty = Set.of(found.filter_map(fault => fault.at))
-  Report { faults: faults.in_reading_order(found), picture: picture.lines(crossword, grid, faulty) }
+  Report {
+    faults: faults.in_reading_order(found),
+    unchecked: reading.unchecked,
+    picture: picture.lines(crossword, grid, faulty),
+  }
 }
 
 // Much of this comes from the file, so control characters are replaced in all of it.
 pub fn Report.text(self) -> Text {
   var text = ""
-  for section in [@fault_lines(), @picture] {
+  for section in [@fault_lines(), @unchecked_lines(), @picture] {
     if not text.is_empty() and not section.is_empty() { text.add("\n") }
     for line in section { text.add("{printf.replace_control_chars(line)}\n") }
   }
@@ -33,4 +39,8 @@ pub fn Report.text(self) -> Text {
 fn Report.fault_lines(self) -> List<Text> {
   if @faults.is_empty() { return ["No faults."] }
   ["{@faults.size.with_noun("fault", "faults")}:"] + @faults.map(fault => "  {fault.line()}")
+}
+
+fn Report.unchecked_lines(self) -> List<Text> {
+  if @unchecked.is_empty() { [] } else { ["Not checked: {@unchecked.join(", ")}."] }
 }

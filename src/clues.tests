@@ -1,0 +1,75 @@
+import ./samples { faults_in, file_of }
+
+// C A T
+// O # O
+// W O N
+fn faults_with(clues: Str) -> List<Text> {
+  faults_in(file_of(3, 3, """
+    "puzzle": [[1, 0, 2], [0, "#", 0], [3, 0, 0]],
+    "solution": [["C", "A", "T"], ["O", "#", "O"], ["W", "O", "N"]],
+    "clues": {clues}
+    """))
+}
+
+// The same, with sound clues for everything but 1 Across.
+fn faults_with_first(clue: Str) -> List<Text> {
+  faults_with(
+    "\{\"Across\": [{clue}, [3, \"Came first\"]], \"Down\": [[1, \"Moo\"], [2, \"Weight\"]]}"
+  )
+}
+
+test "a clue may be a list or an object" {
+  clue = each(
+    `[1, "Pet"]`,
+    `["1", "Pet"]`,
+    `{"number": 1, "clue": "Pet"}`,
+    `{"number": 1, "image": "cat.png"}`,
+  )
+  expect faults_with_first(clue) == []
+}
+
+test "a list may have a heading, and its clues may come in any order" {
+  expect faults_with(
+    `{"Down:Vertical": [[2, "a"], [1, "b"]], "Across": [[1, "c"]], "Across:More": [[3, "d"]]}`
+  ) == []
+}
+
+test "every answer needs a clue" {
+  expect faults_with(each(`null`, `{}`, `{"Diagonal": [[1, "a"]]}`)) == [
+    "row 1, column 1: 1 Across has no clue",
+    "row 1, column 1: 1 Down has no clue",
+    "row 1, column 3: 2 Down has no clue",
+    "row 3, column 1: 3 Across has no clue",
+  ]
+}
+
+test "an answer can't have two clues, or a blank one" {
+  expect faults_with_first(`[1, "Pet"], [1, "Lion"]`) == ["row 1, column 1: 1 Across has 2 clues"]
+  expect faults_with_first(each(`[1, " "]`, `[1, null]`, `{"number": 1}`))
+    == ["row 1, column 1: the clue for 1 Across is blank"]
+}
+
+test "every clue needs an answer" {
+  expect faults_with_first(`[1, "Pet"], [2, "Wrong way"], [9, "Nowhere"]`) == [
+    "clue 3 in the Across list is for 9 Across, which isn't in the grid",
+    "row 1, column 3: clue 2 in the Across list is for 2 Across, which isn't in the grid",
+  ]
+}
+
+test "a clue that follows a wrong number is reported at that square" {
+  members = `"puzzle": [[7, 0]], "solution": [["H", "I"]], "clues": {"Across": [[7, "Hello"]]}`
+  expect faults_in(file_of(2, 1, members)) == [
+    "row 1, column 1: is numbered 7, but should be 1",
+    "row 1, column 1: 1 Across has no clue",
+    "row 1, column 1: clue 1 in the Across list is for 7 Across, which isn't in the grid",
+  ]
+}
+
+test "a clue that can't be read is a fault" {
+  expect faults_with_first(`[1, "Pet"], "Loose", {"clue": "Loose"}, [1], ["A", "Lettered"]`) == [
+    `clue 2 in the Across list has no number`,
+    `clue 3 in the Across list has no number`,
+    `can't read [1] as clue 4 in the Across list`,
+    `can't read "A" as a number in clue 5 in the Across list`,
+  ]
+}
