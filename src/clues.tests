@@ -73,3 +73,51 @@ test "a clue that can't be read is a fault" {
     `can't read "A" as a number in clue 5 in the Across list`,
   ]
 }
+
+test "one clue may be for several answers" {
+  // 2 isn't an across answer, so it's taken for 2 Down.
+  clue = each(
+    `["1/2", "a"]`,
+    `["1, 2", "a"]`,
+    `{"numbers": [1, "2"], "clue": "a"}`,
+    `{"number": 1, "numbers": [1, 2], "clue": "a"}`,
+    `{"number": 1, "continued": [{"direction": "Down", "number": 2}], "clue": "a"}`,
+    `{"number": "1/2", "continued": [{"direction": "Down", "number": 2}], "clue": "a"}`,
+  )
+  down = each(`[[1, "c"]]`, `[[1, "c"], [2, "See 1 Across"]]`)
+  expect faults_with("\{\"Across\": [{clue}, [3, \"b\"]], \"Down\": {down}}") == []
+}
+
+test "a clue may be for both answers that begin on a square" {
+  expect faults_with(`{"Across": [["1/1", "a"], [3, "b"]], "Down": [[2, "c"]]}`) == []
+}
+
+test "a mention isn't a clue" {
+  clue = `{"number": 1, "references": [{"direction": "Across", "number": 3}], "clue": "a"}`
+  expect faults_with("\{\"Across\": [{clue}], \"Down\": [[1, \"b\"], [2, \"c\"]]}")
+    == ["row 3, column 1: 3 Across has no clue"]
+}
+
+test "every answer that a clue names has to exist" {
+  expect faults_with_first(`["1/9", "a"]`)
+    == ["row 1, column 1: clue 1 in the Across list is for 9 Across, which isn't in the grid"]
+  link = `[{"direction": "Down", "number": 3}]`
+  expect faults_with_first(
+    "\{\"number\": 1, \"clue\": \"a\", \"continued\": {link}, \"references\": {link}}"
+  )
+    == [
+      "row 1, column 1: clue 1 in the Across list is for 3 Down, which isn't in the grid",
+      "row 1, column 1: the clue for 1 Across refers to 3 Down, which isn't in the grid",
+    ]
+}
+
+test "a link that can't be read is a fault" {
+  expect faults_with_first(
+    `{"number": 1, "clue": "a", "continued": [3], "references": 3}, {"numbers": [true]}`
+  )
+    == [
+      "can't read 3 as an Across or Down answer in clue 1 in the Across list",
+      "can't read 3 as a list in clue 1 in the Across list",
+      "can't read true as a number in clue 2 in the Across list",
+    ]
+}

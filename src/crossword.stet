@@ -25,9 +25,14 @@ Entry is Shown {
   fn text(self) -> Text { "{@number} {@direction.title}" }
 }
 
+// Another answer that a clue names. A file doesn't always say which way it runs.
+pub data Link { number: Int, direction: Direction? = none }
+
 pub data Clue {
   place: Text,  // Where it is in the file, such as "clue 2 in the Across list".
   entry: Entry,
+  continued: List<Link>,   // The further answers that it's the clue for.
+  references: List<Link>,  // The answers that it only mentions.
   is_blank: Bool,
 }
 

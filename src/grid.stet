@@ -5,6 +5,10 @@ pub table Direction | title: Str {
   down              | "Down"
 }
 
+pub fn Direction.other(self) -> Direction {
+  if self == :across { :down } else { :across }
+}
+
 // Rows and columns count from 0 here, and from 1 in what's printed.
 pub data Position { row: Int, column: Int }
 
@@ -113,6 +117,3 @@ pub fn Grid.answers(self) -> List<Answer> {
 pub fn Answer.squares(self) -> List<Position> {
   List.filled_by(@length, offset => @start.step(@direction, offset))
 }
-
-// Such as "5 Across".
-pub fn Answer.name(self) -> Text { "{@number} {@direction.title}" }

@@ -16,7 +16,10 @@ fn grid_of(rows: [Str]) -> Grid {
 }
 
 fn answers_in(rows: [Str]) -> Text {
-  grid_of(rows).answers().map(answer => "{answer.name()} ({answer.length})").join(", ")
+  grid_of(rows)
+    .answers()
+    .map(answer => "{answer.number} {answer.direction.title} ({answer.length})")
+    .join(", ")
 }
 
 test "answers stop at the edge, a block or a void" {

@@ -36,22 +36,92 @@ fn Reader.read_clue(edit self, node: Node, direction: Direction, place: Str) -> 
     }
   }
 
-  if not number.has_value() {
+  numbers = try @read_numbers(number, node.at("numbers"), place)
+  first = numbers.first() else {
     @faults.push(Fault { message: "{place} has no number" })
     return none
   }
 
+  // A file may name a further answer twice: by its number alone, and again with its direction.
+  var continued = @read_links(node.at("continued"), place)
+  named = Set.of(continued.map(link => link.number))
+  for further in numbers[1..] {
+    if not named.has(further) { continued.push(Link { number: further }) }
+  }
+
   Clue {
     place,
-    entry: Entry { number: try @read_number(number, place), direction },
+    entry: Entry { number: first, direction },
+    continued,
+    references: @read_links(node.at("references"), place),
     is_blank: is_blank(text) and is_blank(node.at("image")),
   }
 }
 
 fn is_blank(node: Node) -> Bool { unicode.trim(scalar(node) else "").is_empty() }
 
-fn Reader.read_number(edit self, node: Node, place: Str) -> Int? {
-  if scalar(node) is some(digits) and digits.parse_digits(10) is some(number) { return number }
-  @cannot_read(none, "a number in {place}", node)
-  none
+const number_separators = ascii_set("/,& ")
+
+// A clue's numbers are in `number`, as 1 or "1/5", or in the list `numbers`, or in both. Returns
+// none if one can't be read.
+fn Reader.read_numbers(edit self, number: Node, list: Node, place: Str) -> List<Int>? {
+  var numbers = List<Int>()
+  if number.has_value() {
+    numbers = split_numbers(number) else {
+      @cannot_read(none, "a number in {place}", number)
+      return none
+    }
+  }
+
+  named = Set.of(numbers)
+  for item in @read_list(list, place) {
+    listed = whole_number(item) else {
+      @cannot_read(none, "a number in {place}", item)
+      return none
+    }
+
+    if not named.has(listed) { numbers.push(listed) }
+  }
+
+  numbers
+}
+
+fn split_numbers(node: Node) -> List<Int>? {
+  text = try scalar(node)
+  var numbers = List<Int>()
+  for digits in text.split_in(number_separators) {
+    if not digits.is_empty() { numbers.push(try digits.parse_digits(10)) }
+  }
+
+  numbers
+}
+
+fn whole_number(node: Node) -> Int? { (try scalar(node)).parse_digits(10) }
+
+fn Reader.read_links(edit self, list: Node, place: Str) -> List<Link> {
+  var links = List<Link>()
+  for item in @read_list(list, place) {
+    if link_in(item) is some(link) {
+      links.push(link)
+    } else {
+      @cannot_read(none, "an Across or Down answer in {place}", item)
+    }
+  }
+
+  links
+}
+
+fn link_in(node: Node) -> Link? {
+  number = try whole_number(node.at("number"))
+  if not node.at("direction").has_value() { return Link { number } }
+  Link { number, direction: try direction_named(try node.at("direction").as_text()) }
+}
+
+// Reads a list that a clue may leave out.
+fn Reader.read_list(edit self, list: Node, place: Str) -> List<Node> {
+  from list
+
+  if list.as_list() is some(items) { return items.list() }
+  if list.has_value() { @cannot_read(none, "a list in {place}", list) }
+  []
 }
