@@ -1,4 +1,5 @@
 // Compares a file's clues with the answers in its grid.
+import ./clue_details
 import ./crossword { Clue, Crossword, Entry, Link }
 import ./faults { Fault }
 import ./grid { Answer, Position }
@@ -6,10 +7,13 @@ import ./grid { Answer, Position }
 pub fn clue_faults(crossword: Crossword, answers: [Answer]) -> List<Fault> {
   by_entry = Map.of(answers, answer => (entry_of(answer), answer))
   squares = squares_by_number(crossword, answers)
+  origin = clue_details.origin_of(crossword.clues, by_entry)
   var faults = unclued_answers(crossword.clues, by_entry)
   for clue in crossword.clues {
     at: Position? = squares.get(clue.entry.number)
-    for message in clue_problems(clue, by_entry) { faults.push(Fault { at, message }) }
+    for message in clue_problems(clue, by_entry, crossword, origin) {
+      faults.push(Fault { at, message })
+    }
   }
 
   faults
@@ -53,13 +57,24 @@ fn unclued_answers(clues: [Clue], answers: Map<Entry, Answer>) -> List<Fault> {
   faults
 }
 
-fn clue_problems(clue: Clue, answers: Map<Entry, Answer>) -> List<Text> {
+fn clue_problems(
+  clue: Clue,
+  answers: Map<Entry, Answer>,
+  crossword: Crossword,
+  origin: Int,
+) -> List<Text> {
   entries = [clue.entry] + clue.continued.map(link => resolve(link, clue, answers))
-  var problems = List<Text>()
+  var problems = List<Text>(), parts = List<Answer>()
   for entry in entries {
-    if not answers.has(entry) {
+    if answers.get(entry) is some(answer) {
+      parts.push(answer)
+    } else {
       problems.push("{clue.place} is for {entry}, which isn't in the grid")
     }
+  }
+
+  if parts.size == entries.size {
+    problems += clue_details.problems(clue, parts, crossword, origin)
   }
 
   for link in clue.references {

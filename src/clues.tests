@@ -1,3 +1,4 @@
+import ./report
 import ./samples { faults_in, file_of }
 
 // C A T
@@ -120,4 +121,61 @@ test "a link that can't be read is a fault" {
       "can't read 3 as a list in clue 1 in the Across list",
       "can't read true as a number in clue 2 in the Across list",
     ]
+}
+
+fn faults_with_details(members: Str) -> List<Text> {
+  faults_with_first("\{\"number\": 1, \"clue\": \"a\", {members}}")
+}
+
+test "a clue's answer, enumeration and cells may agree with the grid" {
+  members = each(
+    `"answer": "c-a t!", "enumeration": "(1-1,1)", "cells": [[1, 1], [2, 1], [3, 1]]`,
+    `"answer": "", "enumeration": 3, "cells": [[0, 0], [1, 0], [2, 0]]`,
+    `"numbers": [1, 3], "answer": "Cat won", "enumeration": "3,3", "cells": [[1, 1], [2, 1], [3, 1]]`,
+    `"numbers": [1, 2], "cells": [[1, 1], [2, 1], [3, 1], [3, 1], [3, 2], [3, 3]]`,
+  )
+  expect faults_with_details(members) == []
+}
+
+test "each of them is a fault if it doesn't" {
+  expect faults_with_details(
+    `"answer": "COT", "enumeration": "2,2", "cells": [[1, 1], [1, 2], [1, 3]]`
+  )
+    == [
+      `row 1, column 1: the clue for 1 Across lists cells that aren't its answer's`,
+      `row 1, column 1: the clue for 1 Across gives the answer "COT", but the grid has "CAT"`,
+      `row 1, column 1: the clue for 1 Across is enumerated "2,2", but has 3 squares`,
+    ]
+  expect faults_with_details(`"enumeration": "9223372036854775807,9223372036854775807,5"`).size == 1
+  expect faults_with_details(`"answer": [], "cells": [[1]]`) == [
+    "can't read [] as an answer in clue 1 in the Across list",
+    "can't read [1] as a column and a row in clue 1 in the Across list",
+  ]
+}
+
+test "all of a file's cells count from the same origin" {
+  expect faults_with("""
+    \{"Across": [\{"number": 1, "clue": "a", "cells": [[0, 0], [1, 0], [2, 0]]},
+      \{"number": 3, "clue": "b", "cells": [[0, 2], [1, 2], [2, 2]]}],
+     "Down": [\{"number": 1, "clue": "c", "cells": [[1, 1], [1, 2], [1, 3]]}, [2, "d"]]}
+    """)
+    == ["row 1, column 1: the clue for 1 Down lists cells that aren't its answer's"]
+}
+
+fn rebus_with(enumeration: Str) -> report.Report {
+  report.check(file_of(2, 1, """
+    "puzzle": [[1, 0]], "solution": [[\{"Across": "HEART", "Down": "X"}, ["S", "H"]]],
+    "clues": \{"Across": [\{"number": 1, "clue": "a", "answer": "hearth", "enumeration": "{enumeration}"}]}
+    """))
+}
+
+test "an enumeration may count a rebus's squares or its letters" {
+  expect rebus_with(each("2", "6")).faults == []
+  expect rebus_with("5").faults.size == 1
+}
+
+test "an enumeration in words is named as not checked" {
+  checked = rebus_with("7, 2 words")
+  expect checked.faults == []
+  expect checked.unchecked == ["the enumeration in clue 1 in the Across list"]
 }

@@ -28,12 +28,18 @@ Entry is Shown {
 // Another answer that a clue names. A file doesn't always say which way it runs.
 pub data Link { number: Int, direction: Direction? = none }
 
+// The lengths of an answer's words, as in "3,4-2".
+pub data Enumeration { text: Text, lengths: List<Int> }
+
 pub data Clue {
   place: Text,  // Where it is in the file, such as "clue 2 in the Across list".
   entry: Entry,
   continued: List<Link>,   // The further answers that it's the clue for.
   references: List<Link>,  // The answers that it only mentions.
   is_blank: Bool,
+  answer: Text?,
+  enumeration: Enumeration?,
+  cells: List<(Int, Int)>?,  // Each is a column and a row.
 }
 
 pub data Crossword {

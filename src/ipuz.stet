@@ -4,7 +4,7 @@ part ipuz_clues, ipuz_solution, ipuz_styles
 
 import json { Node }
 import unicode
-import ./crossword { Cell, Clue, Crossword, Entry, Link, Solution }
+import ./crossword { Cell, Clue, Crossword, Entry, Enumeration, Link, Solution }
 import ./faults { Fault, excerpt, quoted }
 import ./grid { Direction, Position, Sides }
 import ./style { Style }

@@ -55,6 +55,9 @@ fn Reader.read_clue(edit self, node: Node, direction: Direction, place: Str) -> 
     continued,
     references: @read_links(node.at("references"), place),
     is_blank: is_blank(text) and is_blank(node.at("image")),
+    answer: @read_optional_text(node.at("answer"), "an answer in {place}"),
+    enumeration: @read_enumeration(node.at("enumeration"), place),
+    cells: @read_coordinates(node.at("cells"), place),
   }
 }
 
@@ -115,6 +118,47 @@ fn link_in(node: Node) -> Link? {
   number = try whole_number(node.at("number"))
   if not node.at("direction").has_value() { return Link { number } }
   Link { number, direction: try direction_named(try node.at("direction").as_text()) }
+}
+
+// Some programs write an empty text for a field that they have no value for.
+fn Reader.read_optional_text(edit self, node: Node, what: Str) -> Text? {
+  if node.has_value() and scalar(node) is none { @cannot_read(none, what, node) }
+  if is_blank(node) { none } else { scalar(node) }
+}
+
+const non_digits = ascii_set_where(c => c is not '0'..='9')
+
+fn Reader.read_enumeration(edit self, node: Node, place: Str) -> Enumeration? {
+  text = try @read_optional_text(node, "an enumeration in {place}")
+  numbers = text.split_in(non_digits).filter(digits => not digits.is_empty())
+  lengths = numbers.filter_map(digits => digits.parse_digits(10))
+
+  // One such as "7, 2 words" can't simply be added up.
+  if lengths.is_empty() or lengths.size < numbers.size or text.bytes.any(c => c.is_letter()) {
+    @unchecked.push("the enumeration in {place}")
+    return none
+  }
+
+  Enumeration { text, lengths }
+}
+
+fn Reader.read_coordinates(edit self, list: Node, place: Str) -> List<(Int, Int)>? {
+  var cells = List<(Int, Int)>()
+  for item in @read_list(list, place) {
+    cell = pair_in(item) else {
+      @cannot_read(none, "a column and a row in {place}", item)
+      return none
+    }
+
+    cells.push(cell)
+  }
+
+  if cells.is_empty() { none } else { cells }
+}
+
+fn pair_in(node: Node) -> (Int, Int)? {
+  if (try node.as_list()).count() != 2 { return none }
+  (try whole_number(node.item(0)), try whole_number(node.item(1)))
 }
 
 // Reads a list that a clue may leave out.
