@@ -17,6 +17,36 @@ test "a sound crossword exits with 0, from a file or standard input" with scenar
   })
 }
 
+const sample: [u8] = embed "../samples/sound.ipuz"
+
+test "the sample is sound, and all of it is drawn" with scenarios {
+  expected = """
+    No faults.
+
+        1   2   3   4
+      ┌───┬───┬───┬───┐
+      │1  │   │2  │3  │
+    1 │(S)│ T │ A │ R │
+      ├───┼───┼───┼───┤
+      │   │███│4*░│*  │
+    2 │ E │███│░T░│ O │
+      ├───┼───╁───┼───┤
+      │5  │6  ┃7  │░░░│
+    3 │ A │ M ┃ E │░D░│
+      ├───┼───╀───┴───┘
+      │8  │   │
+    4 │ S │ O │
+      └───┴───┘
+    ( ) circled   ░ highlighted or colored   * see below
+    * row 2, column 3: style "gold"
+    * row 2, column 4: given "O"
+    * style "gold": color "FFD700"
+    """
+  with_tool(() => {
+    expect run_command("-", input: sample) == CommandResult { stdout: "{expected}\n" }
+  })
+}
+
 test "what wasn't checked is named, and isn't a fault" with scenarios {
   file = sound.replace(`"puzzle"`, `"saved": [["#"]], "clues": {"Diagonal": []}, "puzzle"`)
   with_tool(() => {

@@ -1,0 +1,55 @@
+#!/usr/bin/env python3
+# Runs the built program on very large and lopsided files. None may crash it or take long.
+import json
+import os
+import subprocess
+import time
+
+
+def check(name, width, height, fields, first_line):
+    head = {"version": "http://ipuz.org/v2", "kind": ["http://ipuz.org/crossword#1"]}
+    source = json.dumps({**head, "dimensions": {"width": width, "height": height}, **fields})
+    started = time.monotonic()
+    run = subprocess.run(
+        [os.environ["PROGRAM"], "-"], input=source.encode(), capture_output=True, timeout=60
+    )
+    print(f"{name}: {len(source)} bytes in, {len(run.stdout)} out, {time.monotonic() - started:.1f} s")
+    assert run.returncode == (0 if first_line == "No faults." else 1), (name, run.stderr)
+    assert run.stdout.split(b"\n", 1)[0].decode() == first_line, (name, run.stdout[:200])
+
+
+def open_grid(side):
+    """A sound square grid with no blocks."""
+    puzzle = [list(range(1, side + 1))] + [[side + row] + [0] * (side - 1) for row in range(1, side)]
+    across = [1] + [side + row for row in range(1, side)]
+    return {
+        "puzzle": puzzle,
+        "solution": [["A"] * side] * side,
+        "clues": {
+            "Across": [{"number": n, "clue": "Scream", "answer": "A" * side} for n in across],
+            "Down": [[n, "Scream"] for n in range(1, side + 1)],
+        },
+    }
+
+
+def one_row(length, clues, value="A"):
+    return {"puzzle": [[1] + [0] * (length - 1)], "solution": [[value] * length], "clues": {"Across": clues}}
+
+
+check("sound", 500, 500, open_grid(500), "No faults.")
+check("every square faulty", 500, 500, {**open_grid(500), "puzzle": [[True] * 500] * 500}, "250,999 faults:")
+check("huge dimensions", 10**18, 10**18, {"puzzle": [["#"]]}, "3 faults:")
+check("one long row and many empty ones", 50000, 50001, {"puzzle": [["#"] * 50000] + [[]] * 50000}, "50,001 faults:")
+check(
+    "a large style on every square",
+    200,
+    200,
+    {
+        "styles": {"photo": {"imagebg": "x" * 10**6}},
+        "puzzle": [[{"cell": "#", "style": "photo"}] * 200] * 200,
+        "solution": [["#"] * 200] * 200,
+    },
+    "No faults.",
+)
+check("a long answer", 100000, 1, one_row(100000, [{"number": 1, "clue": "a", "answer": "A" * 100000}]), "No faults.")
+check("many clues for one answer", 500, 1, one_row(500, [{"number": 1, "clue": "a", "answer": "A" * 500}] * 500), "1 fault:")
