@@ -4,33 +4,53 @@ import ./crossword { Clue, Crossword, Entry }
 import ./faults { quoted }
 import ./grid { Answer }
 
-// `parts` are the answers that the clue is for, in order. `origin` is what the file's `cells` call
-// the first row and column.
-pub fn problems(clue: Clue, parts: [Answer], crossword: Crossword, origin: Int) -> List<Text> {
+// What the solution grid has along one answer.
+data Spelling {
+  choices: List<List<Text>>,  // The letters of each value that each square accepts.
+  text: Text,                 // Each square's first value.
+  letter_count: Int,
+}
+
+// Each answer is spelled out just once, since clues may name a long one any number of times.
+pub type Checker {
+  origin: Int,                       // What the file's `cells` call the first row and column.
+  spellings: Map<Answer, Spelling>,  // It lacks the answers that have a square with no solution.
+}
+
+pub fn Checker.new(crossword: Crossword, answers: Map<Entry, Answer>) -> Checker {
+  var spellings = Map<Answer, Spelling>()
+  for _, answer in answers {
+    if spelling_of(answer, crossword) is some(spelling) { spellings[answer] = spelling }
+  }
+
+  Checker { origin: origin_of(crossword.clues, answers), spellings }
+}
+
+// `parts` are the answers that the clue is for, in order.
+pub fn Checker.problems(self, clue: Clue, parts: [Answer]) -> List<Text> {
   var found = List<Text>()
   if clue.cells is some(cells)
-      and cells != coordinates(parts, origin)
-      and cells != coordinates(parts[..1], origin) {
+      and not @are_cells_of(parts, cells)
+      and not @are_cells_of(parts[..1], cells) {
     found.push("the clue for {clue.entry} lists cells that aren't its answer's")
   }
 
-  if clue.answer is none and clue.enumeration is none { return found }
-
   // A square with no solution has a fault of its own.
-  squares = values_along(parts, crossword) else return found
-  spelled = squares.map(values => values[0]).join("")
-  if clue.answer is some(answer) and not can_spell(squares, answer) {
+  if not parts.all(part => @spellings.has(part)) { return found }
+  if clue.answer is some(answer) and not @can_spell(parts, answer) {
+    spelled = parts.map(part => quoted(@spellings[part].text)).join(" and ")
     found.push(
-      "the clue for {clue.entry} gives the answer {quoted(answer)}, but the grid has {quoted(spelled)}"
+      "the clue for {clue.entry} gives the answer {quoted(answer)}, but the grid has {spelled}"
     )
   }
 
   // Where a square holds several letters, setters count either the squares or the letters.
   if clue.enumeration is some(enumeration) {
     total = enumeration.lengths.sum(length => i128(length))
-    if total != squares.size and total != unicode.grapheme_count(spelled) {
+    squares = parts.sum(part => part.length)
+    if total != squares and total != parts.sum(part => @spellings[part].letter_count) {
       found.push(
-        "the clue for {clue.entry} is enumerated {quoted(enumeration.text)}, but has {squares.size} squares"
+        "the clue for {clue.entry} is enumerated {quoted(enumeration.text)}, but has {squares} squares"
       )
     }
   }
@@ -39,7 +59,7 @@ pub fn problems(clue: Clue, parts: [Answer], crossword: Crossword, origin: Int) 
 }
 
 // Some programs count `cells` from 0 and some from 1, so this goes by most of the file's clues.
-pub fn origin_of(clues: [Clue], answers: Map<Entry, Answer>) -> Int {
+fn origin_of(clues: [Clue], answers: Map<Entry, Answer>) -> Int {
   var lead_of_zero = 0
   for clue in clues {
     if clue.cells is some(cells)
@@ -53,41 +73,47 @@ pub fn origin_of(clues: [Clue], answers: Map<Entry, Answer>) -> Int {
   if lead_of_zero > 0 { 0 } else { 1 }
 }
 
-fn coordinates(parts: [Answer], origin: Int) -> List<(Int, Int)> {
-  parts.flat_map(part => part.squares().map(at => (at.column + origin, at.row + origin)))
+fn Checker.are_cells_of(self, parts: [Answer], cells: [(Int, Int)]) -> Bool {
+  cells.size == parts.sum(part => part.length)
+    and cells
+      == parts.flat_map(part => part.squares().map(at => (at.column + @origin, at.row + @origin)))
 }
 
-// The values that each square accepts, or none if a square has no solution.
-fn values_along(parts: [Answer], crossword: Crossword) -> List<List<Text>>? {
-  var squares = List<List<Text>>()
-  for part in parts {
-    for at in part.squares() {
-      values = (try crossword.solution_at(at)).values(part.direction)
-      if values.is_empty() { return none }
-      squares.push(copy values)
-    }
+fn spelling_of(answer: Answer, crossword: Crossword) -> Spelling? {
+  var choices = List<List<Text>>(), text = ""
+  for at in answer.squares() {
+    values = (try crossword.solution_at(at)).values(answer.direction)
+    text.add(try values.first())
+    choices.push(values.map(value => letters_of(value)))
   }
 
-  squares
+  Spelling { choices, text, letter_count: unicode.grapheme_count(text) }
 }
 
 // Whether some choice of one value from each square spells the answer.
-fn can_spell(squares: [List<Text>], answer: Str) -> Bool {
+fn Checker.can_spell(self, parts: [Answer], answer: Str) -> Bool {
   wanted = letters_of(answer)
-  var ends = Set.of([0])  // How much of `wanted` the squares so far can spell.
-  for values in squares {
-    var next = Set<Int>()
-    for value in values {
-      letters = letters_of(value)
-      for end in ends {
-        if wanted.bytes[end..].starts_with(letters) { next.add(end + letters.size) }
-      }
+  var ends = Set.of([0])
+  for part in parts {
+    for choices in @spellings[part].choices {
+      ends = ends_after(choices, wanted, ends)
+      if ends.is_empty() { return false }
     }
-
-    ends = next
   }
 
   ends.has(wanted.size)
+}
+
+// How much of `wanted` can be spelled after one more square, given how much could be before it.
+fn ends_after(choices: [Text], wanted: [u8], ends: Set<Int>) -> Set<Int> {
+  var next = Set<Int>()
+  for letters in choices {
+    for end in ends {
+      if wanted[end..].starts_with(letters) { next.add(end + letters.size) }
+    }
+  }
+
+  next
 }
 
 // A grid drops an answer's case, spaces and punctuation, and usually its accents.
@@ -104,5 +130,3 @@ fn letters_of(text: Str) -> Text {
 }
 
 expect letters_of("Café-au lait, l’Été & ♥") == "cafeaulaitlete♥"
-expect can_spell([["A", "AB"], ["BC", "C"], ["D"]], "abcd")
-expect ["A", "ABC", "BA", ""].all(answer => not can_spell([["A"], ["B"]], answer))

@@ -7,13 +7,11 @@ import ./grid { Answer, Position }
 pub fn clue_faults(crossword: Crossword, answers: [Answer]) -> List<Fault> {
   by_entry = Map.of(answers, answer => (entry_of(answer), answer))
   squares = squares_by_number(crossword, answers)
-  origin = clue_details.origin_of(crossword.clues, by_entry)
+  details = clue_details.Checker(crossword, by_entry)
   var faults = unclued_answers(crossword.clues, by_entry)
   for clue in crossword.clues {
     at: Position? = squares.get(clue.entry.number)
-    for message in clue_problems(clue, by_entry, crossword, origin) {
-      faults.push(Fault { at, message })
-    }
+    for message in clue_problems(clue, by_entry, details) { faults.push(Fault { at, message }) }
   }
 
   faults
@@ -60,8 +58,7 @@ fn unclued_answers(clues: [Clue], answers: Map<Entry, Answer>) -> List<Fault> {
 fn clue_problems(
   clue: Clue,
   answers: Map<Entry, Answer>,
-  crossword: Crossword,
-  origin: Int,
+  details: clue_details.Checker,
 ) -> List<Text> {
   entries = [clue.entry] + clue.continued.map(link => resolve(link, clue, answers))
   var problems = List<Text>(), parts = List<Answer>()
@@ -73,9 +70,7 @@ fn clue_problems(
     }
   }
 
-  if parts.size == entries.size {
-    problems += clue_details.problems(clue, parts, crossword, origin)
-  }
+  if parts.size == entries.size { problems += details.problems(clue, parts) }
 
   for link in clue.references {
     entry = resolve(link, clue, answers)

@@ -179,3 +179,22 @@ test "an enumeration in words is named as not checked" {
   expect checked.faults == []
   expect checked.unchecked == ["the enumeration in clue 1 in the Across list"]
 }
+
+fn is_spelled_by(squares: [Str], answer: Str) -> Bool {
+  faults_in(file_of(squares.size, 1, """
+    "puzzle": [[1{", 0".repeat(squares.size - 1)}]], "solution": [[{squares.join(", ")}]],
+    "clues": \{"Across": [\{"number": 1, "clue": "a", "answer": "{answer}"}]}
+    """))
+    .is_empty()
+}
+
+test "an answer takes one value from each square" {
+  expect is_spelled_by([`["A", "AB"]`, `["BC", "C"]`, `"D"`], "abcd")
+  expect not is_spelled_by([`"A"`, `"B"`], each("A", "ABC", "BA", "-"))
+}
+
+test "a wrong answer is shown beside each of its parts" {
+  expect faults_with_details(`"numbers": [1, 3], "answer": "WON CAT"`) == [
+    `row 1, column 1: the clue for 1 Across gives the answer "WON CAT", but the grid has "CAT" and "WON"`,
+  ]
+}
