@@ -2,15 +2,32 @@
 import unicode
 import ./crossword { Cell, Crossword, Solution }
 import ./faults { Fault, excerpt, quoted }
-import ./grid { Direction, Grid, Position }
+import ./grid { Direction, Grid, Position, is_read_before }
+
+spec fn has_size<T: Exact>(rows: [List<T>], width: Int, height: Int) -> Bool {
+  rows.size == height and every row in rows { row.size == width }
+}
+
+pub spec fn matches_dimensions(crossword: Crossword) -> Bool {
+  has_size(crossword.cells, crossword.width, crossword.height)
+    and if crossword.solution is some(rows) {
+      has_size(rows, crossword.width, crossword.height)
+    } else {
+      true
+    }
+}
 
 pub fn size_faults(crossword: Crossword) -> List<Fault> {
+  claim result.is_empty() == matches_dimensions(crossword)
+
   in_puzzle = grid_size_faults("puzzle", crossword.cells, crossword.width, crossword.height)
   solution = crossword.solution else return in_puzzle
   in_puzzle + grid_size_faults("solution", solution, crossword.width, crossword.height)
 }
 
 fn grid_size_faults<T>(name: Str, rows: [List<T>], width: Int, height: Int) -> List<Fault> {
+  claim result.is_empty() == has_size(rows, width, height)
+
   var faults = List<Fault>()
   if rows.size != height {
     faults.push(Fault {
@@ -19,6 +36,9 @@ fn grid_size_faults<T>(name: Str, rows: [List<T>], width: Int, height: Int) -> L
   }
 
   for index, row in rows {
+    invariant faults.is_empty()
+      == (rows.size == height and every done in rows[..index] { done.size == width })
+
     if row.size != width {
       squares = row.size.with_noun("square", "squares")
       faults.push(Fault {
@@ -30,11 +50,44 @@ fn grid_size_faults<T>(name: Str, rows: [List<T>], width: Int, height: Int) -> L
   faults
 }
 
+pub spec fn is_in_puzzle(crossword: Crossword, at: Position) -> Bool {
+  0 <= at.row < crossword.cells.size and 0 <= at.column < crossword.cells[at.row].size
+}
+
+pub spec fn is_misnumbered(
+  crossword: Crossword,
+  numbers: Map<Position, Int>,
+  at: Position,
+) -> Bool {
+  is_in_puzzle(crossword, at) and match crossword.cells[at.row][at.column].label {
+    none => numbers.has(at)
+    some(label) => not numbers.has(at) or label.parse_digits(10) != numbers[at]
+  }
+}
+
+spec fn reports(faults: [Fault], at: Position) -> Bool {
+  any fault in faults { fault.at == at }
+}
+
 // `numbers` has the number of each square that should have one.
 pub fn number_faults(crossword: Crossword, numbers: Map<Position, Int>) -> List<Fault> {
+  claim every at: Position {
+    reports(result, at) == is_misnumbered(crossword, numbers, at)
+  }
+
   var faults = List<Fault>()
   for row, cells in crossword.cells {
+    invariant every at: Position {
+      reports(faults, at) == (at.row < row and is_misnumbered(crossword, numbers, at))
+    }
+
     for column, cell in cells {
+      invariant every at: Position {
+        reports(faults, at)
+          == (is_read_before(at, Position { row, column })
+            and is_misnumbered(crossword, numbers, at))
+      }
+
       at = Position { row, column }
       if number_problem(cell.label, numbers.get(at)) is some(message) {
         faults.push(Fault { at, message })
@@ -66,12 +119,44 @@ fn describe_label(label: Str) -> Text {
   }
 }
 
+// The solution grid has this square of the puzzle, as the same kind, and a value if it's playable.
+pub spec fn is_solved(crossword: Crossword, at: Position) -> Bool {
+  rows = crossword.solution else return false
+  if not (is_in_puzzle(crossword, at) and at.row < rows.size and at.column < rows[at.row].size) {
+    return false
+  }
+
+  solution = rows[at.row][at.column]
+  solution.kind == crossword.cells[at.row][at.column].kind
+    and (solution.kind != :playable or solution.across.size + solution.down.size > 0)
+}
+
 // A square that's only in the solution grid is left to `size_faults`.
 pub fn solution_faults(crossword: Crossword, grid: Grid) -> List<Fault> {
+  claim if crossword.solution is none {
+    not result.is_empty()
+  } else {
+    every at: Position {
+      if is_in_puzzle(crossword, at) { is_solved(crossword, at) or reports(result, at) }
+    }
+  }
+
   if crossword.solution is none { return [Fault { message: "the file has no solution grid" }] }
   var faults = List<Fault>()
   for row, cells in crossword.cells {
+    invariant every at: Position {
+      if is_in_puzzle(crossword, at) and at.row < row {
+        is_solved(crossword, at) or reports(faults, at)
+      }
+    }
+
     for column, cell in cells {
+      invariant every at: Position {
+        if is_in_puzzle(crossword, at) and is_read_before(at, Position { row, column }) {
+          is_solved(crossword, at) or reports(faults, at)
+        }
+      }
+
       at = Position { row, column }
       if solution_problem(cell, crossword.solution_at(at), grid, at) is some(message) {
         faults.push(Fault { at, message })

@@ -75,7 +75,7 @@ spec fn needs_number(grid: Grid, at: Position) -> Bool {
   begins(grid, at, :across) or begins(grid, at, :down)
 }
 
-spec fn is_read_before(a: Position, b: Position) -> Bool {
+pub spec fn is_read_before(a: Position, b: Position) -> Bool {
   a.row < b.row or (a.row == b.row and a.column < b.column)
 }
 
