@@ -4,14 +4,46 @@ import ./crossword { Clue, Crossword, Entry, Link }
 import ./faults { Fault }
 import ./grid { Answer, Position }
 
+spec fn is_named_by(clue: Clue, entry: Entry) -> Bool {
+  clue.entry == entry or any link in clue.continued {
+    link.number == entry.number and (link.direction is none or link.direction == entry.direction)
+  }
+}
+
+spec fn has_clue(clues: [Clue], entry: Entry) -> Bool {
+  any clue in clues { is_named_by(clue, entry) }
+}
+
+// Every answer has a clue, and every clue begins with an answer.
+pub spec fn are_matched(clues: [Clue], answers: [Answer]) -> Bool {
+  (every answer in answers {
+    has_clue(clues, Entry { number: answer.number, direction: answer.direction })
+  })
+    and every clue in clues {
+      any answer in answers {
+        answer.number == clue.entry.number and answer.direction == clue.entry.direction
+      }
+    }
+}
+
 pub fn clue_faults(crossword: Crossword, answers: [Answer]) -> List<Fault> {
+  claim if result.is_empty() { are_matched(crossword.clues, answers) }
+
   by_entry = Map.of(answers, answer => (entry_of(answer), answer))
   squares = squares_by_number(crossword, answers)
   details = clue_details.Checker(crossword, by_entry)
   var faults = unclued_answers(crossword.clues, by_entry)
-  for clue in crossword.clues {
+  for index, clue in crossword.clues {
+    invariant if faults.is_empty() {
+      every entry, _ in by_entry { has_clue(crossword.clues, entry) }
+    }
+
+    invariant if faults.is_empty() {
+      every done in crossword.clues[..index] { by_entry.has(done.entry) }
+    }
+
     at: Position? = squares.get(clue.entry.number)
-    for message in clue_problems(clue, by_entry, details) { faults.push(Fault { at, message }) }
+    faults += clue_problems(clue, by_entry, details).map(message => Fault { at, message })
   }
 
   faults
@@ -36,10 +68,21 @@ fn resolve(link: Link, clue: Clue, answers: Map<Entry, Answer>) -> Entry {
 
 // An answer needs exactly one clue of its own, but can do without if another clue continues in it.
 fn unclued_answers(clues: [Clue], answers: Map<Entry, Answer>) -> List<Fault> {
+  claim if result.is_empty() {
+    every entry, _ in answers { has_clue(clues, entry) }
+  }
+
   var counts = Map<Entry, Int>(), continued = Set<Entry>()
   for clue in clues {
+    invariant every entry, _ in counts { has_clue(clues, entry) }
+    invariant every entry in continued { has_clue(clues, entry) }
+
     counts.increment(clue.entry)
-    for link in clue.continued { continued.add(resolve(link, clue, answers)) }
+    for link in clue.continued {
+      invariant every entry in continued { has_clue(clues, entry) }
+
+      continued.add(resolve(link, clue, answers))
+    }
   }
 
   var faults = List<Fault>()
@@ -60,6 +103,8 @@ fn clue_problems(
   answers: Map<Entry, Answer>,
   details: clue_details.Checker,
 ) -> List<Text> {
+  claim if result.is_empty() { answers.has(clue.entry) }
+
   entries = [clue.entry] + clue.continued.map(link => resolve(link, clue, answers))
   var problems = List<Text>(), parts = List<Answer>()
   for entry in entries {
