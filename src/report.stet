@@ -2,7 +2,9 @@
 import printf
 import ./checks
 import ./clues
+import ./crossword { Crossword }
 import ./faults { Fault }
+import ./grid { Grid, Position }
 import ./ipuz
 import ./picture
 
@@ -12,17 +14,33 @@ pub fn check(source: [u8]) -> Report fails ipuz.Refusal {
   reading = ipuz.read(source)
   crossword = reading.crossword
   grid = crossword.grid()
-  found = checks.size_faults(crossword)
-    + reading.faults
-    + checks.number_faults(crossword, grid.numbers())
-    + checks.solution_faults(crossword, grid)
-    + clues.clue_faults(crossword, grid.answers())
+  found = reading.faults + disagreements(crossword, grid)
   faulty = Set.of(found.filter_map(fault => fault.at))
   Report {
     faults: faults.in_reading_order(found),
     unchecked: reading.unchecked,
     picture: picture.lines(crossword, grid, faulty),
   }
+}
+
+fn disagreements(crossword: Crossword, grid: Grid) -> List<Fault> {
+  // No check's findings are lost on the way to the verdict.
+  claim if result.is_empty() { checks.matches_dimensions(crossword) }
+  claim if result.is_empty() { clues.are_matched(crossword.clues, grid.answers()) }
+  claim if result.is_empty() {
+    every at: Position { not checks.is_misnumbered(crossword, grid.numbers(), at) }
+  }
+
+  claim if result.is_empty() {
+    every at: Position {
+      if checks.is_in_puzzle(crossword, at) { checks.is_solved(crossword, at) }
+    }
+  }
+
+  checks.size_faults(crossword)
+    + checks.number_faults(crossword, grid.numbers())
+    + checks.solution_faults(crossword, grid)
+    + clues.clue_faults(crossword, grid.answers())
 }
 
 // Much of this comes from the file, so control characters are replaced in all of it.
