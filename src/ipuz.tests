@@ -109,7 +109,7 @@ test "a style that's undefined or can't be read is a fault" {
     "puzzle": [[\{"style": "wall"}, \{"style": \{"barred": "left"}}, \{"style": []}]]
     """)
   expect reading.faults.map(fault => fault.line()) == [
-    `can't read 5 as a style`,
+    `style "odd": can't read 5 as a style`,
     `row 1, column 1: has the style "wall", which isn't defined`,
     `row 1, column 2: can't read "left" as bars, which are any of T, R, B and L`,
     `row 1, column 3: can't read [] as a style`,

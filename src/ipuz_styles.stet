@@ -4,8 +4,12 @@ part of ipuz
 fn Reader.read_named_styles(edit self, styles: Node) {
   if not styles.has_value() { return }
   for member in styles.entries() {
+    earlier = @faults.size
     style = @read_style_object(member.value, none)
     @styles[member.name] = style
+    for edit fault in @faults[earlier..] {
+      fault.message = "style {quoted(member.name)}: {fault.message}"
+    }
   }
 }
 
