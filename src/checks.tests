@@ -75,7 +75,7 @@ test "every playable square needs a solution" {
 }
 
 test "an empty square isn't a solution, however it's written" {
-  blank = each(`0`, `"0"`, `""`, `" "`, `"\u00a0"`, `[]`, `[0]`, `{}`, `{"value": 0}`)
+  blank = each(`0`, `"0"`, `""`, `" "`, `"\u00a0"`, `"\u200b"`, `[]`, `[0]`, `{}`, `{"value": 0}`)
   expect solution_faults_in(`[[1, 0]]`, "[[\"A\", {blank}]]")
     == ["row 1, column 2: has no solution"]
 }

@@ -135,7 +135,12 @@ fn read_rows<T>(grid: Node, read_square: fn(Node, Position) -> T) -> List<List<T
   rows
 }
 
-fn Reader.is_empty_mark(self, text: Str) -> Bool { text == @empty or unicode.trim(text).is_empty() }
+fn Reader.is_empty_mark(self, text: Str) -> Bool { text == @empty or is_invisible(text) }
+
+// Text that's pasted from a document may hold a zero-width space and nothing else.
+fn is_invisible(text: Str) -> Bool {
+  unicode.trim_where(text, c => c.is_space() or unicode.is_default_ignorable(c)).is_empty()
+}
 
 fn Reader.cannot_read(edit self, at: Position?, what: Str, node: Node) {
   @faults.push(Fault { at, message: "can't read {excerpt(node.json())} as {what}" })

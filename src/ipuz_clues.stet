@@ -61,7 +61,7 @@ fn Reader.read_clue(edit self, node: Node, direction: Direction, place: Str) -> 
   }
 }
 
-fn is_blank(node: Node) -> Bool { unicode.trim(scalar(node) else "").is_empty() }
+fn is_blank(node: Node) -> Bool { is_invisible(scalar(node) else "") }
 
 const number_separators = ascii_set("/,& ")
 
