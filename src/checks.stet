@@ -36,9 +36,6 @@ fn grid_size_faults<T>(name: Str, rows: [List<T>], width: Int, height: Int) -> L
   }
 
   for index, row in rows {
-    invariant faults.is_empty()
-      == (rows.size == height and every done in rows[..index] { done.size == width })
-
     if row.size != width {
       squares = row.size.with_noun("square", "squares")
       faults.push(Fault {
@@ -77,10 +74,6 @@ pub fn number_faults(crossword: Crossword, numbers: Map<Position, Int>) -> List<
 
   var faults = List<Fault>()
   for row, cells in crossword.cells {
-    invariant every at: Position {
-      reports(faults, at) == (at.row < row and is_misnumbered(crossword, numbers, at))
-    }
-
     for column, cell in cells {
       invariant every at: Position {
         reports(faults, at)
@@ -144,12 +137,6 @@ pub fn solution_faults(crossword: Crossword, grid: Grid) -> List<Fault> {
   if crossword.solution is none { return [Fault { message: "the file has no solution grid" }] }
   var faults = List<Fault>()
   for row, cells in crossword.cells {
-    invariant every at: Position {
-      if is_in_puzzle(crossword, at) and at.row < row {
-        is_solved(crossword, at) or reports(faults, at)
-      }
-    }
-
     for column, cell in cells {
       invariant every at: Position {
         if is_in_puzzle(crossword, at) and is_read_before(at, Position { row, column }) {

@@ -35,10 +35,6 @@ pub fn clue_faults(crossword: Crossword, answers: [Answer]) -> List<Fault> {
   var faults = unclued_answers(crossword.clues, by_entry)
   for index, clue in crossword.clues {
     invariant if faults.is_empty() {
-      every entry, _ in by_entry { has_clue(crossword.clues, entry) }
-    }
-
-    invariant if faults.is_empty() {
       every done in crossword.clues[..index] { by_entry.has(done.entry) }
     }
 
@@ -78,11 +74,7 @@ fn unclued_answers(clues: [Clue], answers: Map<Entry, Answer>) -> List<Fault> {
     invariant every entry in continued { has_clue(clues, entry) }
 
     counts.increment(clue.entry)
-    for link in clue.continued {
-      invariant every entry in continued { has_clue(clues, entry) }
-
-      continued.add(resolve(link, clue, answers))
-    }
+    for link in clue.continued { continued.add(resolve(link, clue, answers)) }
   }
 
   var faults = List<Fault>()

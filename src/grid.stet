@@ -133,11 +133,7 @@ fn Grid.run_length(self, start: Position, direction: Direction) -> Int {
   claim not connects_from(self, start, direction, result - 1)
 
   var length = 1
-  while @runs_on(start.step(direction, length - 1), direction) {
-    invariant every offset in 0..length - 1 { connects_from(self, start, direction, offset) }
-
-    length += 1
-  }
+  while @runs_on(start.step(direction, length - 1), direction) { length += 1 }
 
   length
 }
@@ -155,18 +151,10 @@ pub fn Grid.numbered_squares(self) -> List<Position> {
       numbered.has(at) == (needs_number(self, at) and at.row < row)
     }
 
-    invariant every i in 0..numbered.size {
-      every j in 0..i { is_read_before(numbered[j], numbered[i]) }
-    }
-
     for column in 0..@rows[row].size {
       invariant every at: Position {
         numbered.has(at)
           == (needs_number(self, at) and is_read_before(at, Position { row, column }))
-      }
-
-      invariant every i in 0..numbered.size {
-        every j in 0..i { is_read_before(numbered[j], numbered[i]) }
       }
 
       at = Position { row, column }
