@@ -13,3 +13,17 @@
 5. A puzzle never passes with a playable square that has no solution, or with a block or a void that's in only one grid.
 6. A cell that's written as an object is checked like a plain one, and its value and style show in what's printed.
 7. No file crashes the command, or sends control characters to my terminal.
+
+## Other rules
+- Rows and columns count from 1 at the top left. Faults with no square come first, and the rest follow in reading order.
+- A number and the same digits in a string mean the same. A text with nothing visible in it is empty.
+- Clues are matched with the numbers that the grid implies, and not with the file's. A clue with no answer is reported at the square that should have its number, or else the one that does, and always with its place in its list.
+- An answer has exactly one clue of its own, or none if another clue continues in it. A clue needs a text or an image.
+- A further number with no direction, as in "1/5", runs the clue's own way if there's such an answer, and otherwise the other way. "1/1" is both answers from square 1.
+- A clue's `answer` is compared without case, spaces, punctuation or accents. A given value is compared without case.
+- An enumeration may count either squares or letters, where a square holds several.
+- A clue's `cells` are a column and then a row. They count from 0 if most of the file's do, and otherwise from 1. A linked clue may list all of its squares, or just its first answer's.
+- A grid that doesn't match the dimensions is a fault, and is then checked as it's written. What's missing from a short row of the puzzle counts as a void.
+- A cell that can't be read is a fault, and counts as playable and empty. A style that isn't defined, or bars other than T, R, B and L, are faults and have no effect.
+- A file with a repeated key in an object, or with the same mark for `block` and `empty`, is refused.
+- In the drawing, A/B shows alternatives and A→B↓ a value for each direction. A value of over 8 columns is cut short, and listed in full below. Control characters are replaced.
