@@ -59,14 +59,38 @@ pub fn draw(grid: Grid, faces: [List<Face>]) -> List<Text> {
   lines
 }
 
-// Headings widen every column alike, to keep the grid even. A long center widens only its own.
+// Both lines of a face fit, and at least one leaves room for its fill.
+spec fn has_room(face: Face, width: Int) -> Bool {
+  heading = unicode.display_width(face.heading)
+  center = unicode.display_width(face.center)
+  heading <= width and center <= width and (face.fill == ' ' or heading < width or center < width)
+}
+
+// The same for a whole row, if no column is narrower than `least`.
+spec fn row_has_room(row: [Face], widths: [Int], least: Int) -> Bool {
+  row.size <= widths.size
+    and every column, face in row { has_room(face, max(widths[column], least)) }
+}
+
+// Headings widen every column alike, to keep the grid even. A long center widens only its own, and
+// so does a fill that would otherwise be hidden.
 fn column_widths(faces: [List<Face>]) -> List<Int> {
+  claim every row in faces { row_has_room(row, result, 0) }
+
   var widths = List<Int>(), shared = min_width
-  for row in faces {
+  for index, row in faces {
+    invariant every done in faces[..index] { row_has_room(done, widths, shared) }
+
     widths.grow_to(row.size, 0)
     for column, face in row {
-      shared = max(shared, unicode.display_width(face.heading))
-      widths[column] = max(widths[column], unicode.display_width(face.center))
+      invariant every done in faces[..index] { row_has_room(done, widths, shared) }
+      invariant row_has_room(row[..column], widths, shared)
+
+      heading = unicode.display_width(face.heading)
+      center = unicode.display_width(face.center)
+      with_fill = if face.fill == ' ' { 0 } else { min(heading, center) + 1 }
+      shared = max(shared, heading)
+      widths[column] = max(widths[column], max(center, with_fill))
     }
   }
 

@@ -69,3 +69,16 @@ test "a column is as wide on the screen as what's in it" {
 
 expect outline([]) == ""
 expect outline([[], []]) == ""
+
+test "a square's fill shows even if its heading and center leave no room" {
+  faces: List<List<Face>> = [
+    [Face { heading: "100", center: "(A)", fill: '░' }, Face { heading: "101", center: "(B)" }],
+  ]
+  expect draw(Grid { rows: [[white, white]] }, faces).join("\n") == """
+        1    2
+      ┌────┬───┐
+      │100░│101│
+    1 │(A)░│(B)│
+      └────┴───┘
+    """
+}

@@ -73,3 +73,15 @@ test "a square shows all of its values, here or below" {
     * row 1, column 5: solution "\\u001b"
     """
 }
+
+test "a highlight shows on circled square 100 of a 21 by 21 grid" {
+  // The bars leave five across answers in each row and none down, so 100 is in row 20.
+  wall = `{"style": {"barred": "B"}}`
+  var rows =
+    List.filled(21, List.filled_by(21, column => if column % 4 == 3 { `"#"` } else { wall }))
+  rows[19][16] = `{"style": {"barred": "B", "shapebg": "circle", "highlight": true}}`
+  puzzle = rows.map(row => "[{row.join(", ")}]").join(", ")
+  picture = picture_of("\"puzzle\": [{puzzle}]")
+  expect picture.contains("│100░│")
+  expect picture.contains("│(?)░│")
+}
