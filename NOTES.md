@@ -26,4 +26,5 @@
 - A grid that doesn't match the dimensions is a fault, and is then checked as it's written. What's missing from a short row of the puzzle counts as a void.
 - A cell that can't be read is a fault, and counts as playable and empty. A style that isn't defined, or bars other than T, R, B and L, are faults and have no effect.
 - A file with a repeated key in an object, or with the same mark for `block` and `empty`, is refused.
-- In the drawing, A/B shows alternatives and A→B↓ a value for each direction. A value of over 8 columns is cut short, and listed in full below. Control characters are replaced.
+- In the drawing, A/B shows alternatives and A→B↓ a value for each direction. A value of over 8 columns is cut short, and listed in full below. So is a value on a block or a void, which isn't drawn. Control characters are replaced.
+- A column is widened if a square's number and value would hide its shading.

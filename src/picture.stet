@@ -56,14 +56,16 @@ fn Picture.face(
   style = crossword.style_at(at)
   var face = Face {}, details = List<Text>()
   if cell.given is some(given) { details.push("given {json.quote(given)}") }
-  match cell.kind {
-    :playable => {
-      value = @value_text(crossword.solution_at(at))
+  if cell.kind == :block { face.fill = '█' }
+  if value_text(crossword.solution_at(at)) is some(value) {
+    if cell.kind == :playable {
       face.center = unicode.truncate(printf.replace_control_chars(value), max_value_width)
-      if face.center != value { details.push("solution {json.quote(value)}") }
     }
-    :block => face.fill = '█'
-    :void => {}
+
+    if face.center != value { details.push("solution {json.quote(value)}") }
+  } else if cell.kind == :playable {
+    face.center = "?"
+    @used.add(:unsolved)
   }
 
   if style.is_circled {
@@ -95,15 +97,12 @@ fn Picture.face(
 }
 
 // Such as A, or A/B for alternatives, or A→B↓ if the two directions differ.
-fn Picture.value_text(edit self, found: read Solution?) -> Text {
-  if found is some(solution) and not (solution.across.is_empty() and solution.down.is_empty()) {
-    across = solution.across.join("/")
-    down = solution.down.join("/")
-    if across == down { return across }
-    return (if across.is_empty() { "" } else { "{across}→" })
-      + (if down.is_empty() { "" } else { "{down}↓" })
-  }
-
-  @used.add(:unsolved)
-  "?"
+fn value_text(found: read Solution?) -> Text? {
+  solution = try found
+  if solution.across.is_empty() and solution.down.is_empty() { return none }
+  across = solution.across.join("/")
+  down = solution.down.join("/")
+  if across == down { return across }
+  (if across.is_empty() { "" } else { "{across}→" })
+    + (if down.is_empty() { "" } else { "{down}↓" })
 }

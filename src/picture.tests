@@ -85,3 +85,17 @@ test "a highlight shows on circled square 100 of a 21 by 21 grid" {
   expect picture.contains("│100░│")
   expect picture.contains("│(?)░│")
 }
+
+test "a value on a block or a void is listed below" {
+  members = `"puzzle": [["#", null]], "solution": [[{"value": "#", "Across": "Q"}, {"value": "Z"}]]`
+  expect picture_of(members) == """
+        1   2
+      ┌───┐
+      │*██│*
+    1 │███│
+      └───┘
+    * see below
+    * row 1, column 1: solution "Q→"
+    * row 1, column 2: solution "Z"
+    """
+}
