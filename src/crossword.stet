@@ -1,5 +1,5 @@
 // A crossword as its file gives it, right or wrong.
-import ./grid { Direction, Grid, Kind, Position, Square }
+import ./grid { Direction, Grid, Kind, Position, Sides, Square }
 import ./style { Style }
 
 // A square of the puzzle grid.
@@ -69,7 +69,32 @@ pub fn Crossword.style_at(self, at: Position) -> Style {
   if @solution_at(at) is some(solution) { style.combined_with(solution.style) } else { style }
 }
 
+// The bars that the solution grid declares on a square, which it may not have.
+spec fn bars_in_solution(crossword: Crossword, row: Int, column: Int) -> Sides {
+  if crossword.solution is some(rows) and 0 <= row < rows.size and 0 <= column < rows[row].size {
+    rows[row][column].style.bars
+  } else {
+    Sides {}
+  }
+}
+
+// A square is of its cell's kind, and has just the bars that either grid declares on it.
+spec fn is_square_of(square: Square, cell: Cell, solution_bars: Sides) -> Bool {
+  square.kind == cell.kind
+    and square.bars.top == (cell.style.bars.top or solution_bars.top)
+    and square.bars.right == (cell.style.bars.right or solution_bars.right)
+    and square.bars.bottom == (cell.style.bars.bottom or solution_bars.bottom)
+    and square.bars.left == (cell.style.bars.left or solution_bars.left)
+}
+
 pub fn Crossword.grid(self) -> Grid {
+  claim result.rows.size == @cells.size
+  claim every row, cells in @cells {
+    result.rows[row].size == cells.size and every column, cell in cells {
+      is_square_of(result.rows[row][column], cell, bars_in_solution(self, row, column))
+    }
+  }
+
   Grid {
     rows: List.filled_by(@cells.size, row => List.filled_by(@cells[row].size, column => Square {
       kind: @cells[row][column].kind,
