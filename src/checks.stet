@@ -2,7 +2,7 @@
 import unicode
 import ./crossword { Cell, Crossword, Solution }
 import ./faults { Fault, excerpt, quoted }
-import ./grid { Direction, Grid, Position, is_read_before }
+import ./grid { Direction, Grid, Position, is_read_before, lies_in_answer }
 
 spec fn has_size<T: Exact>(rows: [List<T>], width: Int, height: Int) -> Bool {
   rows.size == height and every row in rows { row.size == width }
@@ -112,16 +112,34 @@ fn describe_label(label: Str) -> Text {
   }
 }
 
-// The solution grid has this square of the puzzle, as the same kind, and a value if it's playable.
-pub spec fn is_solved(crossword: Crossword, at: Position) -> Bool {
+// The solution grid has this square of the puzzle, as the same kind. If it's playable, it has a
+// value, and one for each answer that runs through it, and it accepts any value that's given.
+pub spec fn is_solved(crossword: Crossword, grid: Grid, at: Position) -> Bool {
   rows = crossword.solution else return false
   if not (is_in_puzzle(crossword, at) and at.row < rows.size and at.column < rows[at.row].size) {
     return false
   }
 
   solution = rows[at.row][at.column]
-  solution.kind == crossword.cells[at.row][at.column].kind
-    and (solution.kind != :playable or solution.across.size + solution.down.size > 0)
+  cell = crossword.cells[at.row][at.column]
+  if cell.kind != :playable { return solution.kind == cell.kind }
+  solution.kind == :playable
+    and solution.across.size + solution.down.size > 0
+    and (solution.across.size > 0 or not lies_in_answer(grid, at, :across))
+    and (solution.down.size > 0 or not lies_in_answer(grid, at, :down))
+    and if cell.given is some(given) {
+      accepts(solution.across + solution.down, given)
+    } else {
+      true
+    }
+}
+
+spec fn accepts(values: [Text], given: Str) -> Bool {
+  any value in values { unicode.name_key(value) == unicode.name_key(given) }
+}
+
+pub spec fn is_unsolved(crossword: Crossword, grid: Grid, at: Position) -> Bool {
+  is_in_puzzle(crossword, at) and not is_solved(crossword, grid, at)
 }
 
 // A square that's only in the solution grid is left to `size_faults`.
@@ -129,9 +147,7 @@ pub fn solution_faults(crossword: Crossword, grid: Grid) -> List<Fault> {
   claim if crossword.solution is none {
     not result.is_empty()
   } else {
-    every at: Position {
-      if is_in_puzzle(crossword, at) { is_solved(crossword, at) or reports(result, at) }
-    }
+    every at: Position { reports(result, at) == is_unsolved(crossword, grid, at) }
   }
 
   if crossword.solution is none { return [Fault { message: "the file has no solution grid" }] }
@@ -139,9 +155,8 @@ pub fn solution_faults(crossword: Crossword, grid: Grid) -> List<Fault> {
   for row, cells in crossword.cells {
     for column, cell in cells {
       invariant every at: Position {
-        if is_in_puzzle(crossword, at) and is_read_before(at, Position { row, column }) {
-          is_solved(crossword, at) or reports(faults, at)
-        }
+        reports(faults, at)
+          == (is_read_before(at, Position { row, column }) and is_unsolved(crossword, grid, at))
       }
 
       at = Position { row, column }

@@ -83,6 +83,8 @@ test "an empty square isn't a solution, however it's written" {
 test "a solution for one direction doesn't do for the other" {
   expect solution_faults_in(`[[1, 0]]`, `[["A", {"Down": "B"}]]`)
     == ["row 1, column 2: has no solution for its across answer"]
+  expect solution_faults_in(`[[1], [0]]`, `[["A"], [{"Across": "B"}]]`)
+    == ["row 2, column 1: has no solution for its down answer"]
 }
 
 test "blocks and voids have to line up" {
@@ -103,6 +105,7 @@ test "blocks and voids have to line up" {
 
 test "a given value has to be a solution" {
   expect solution_faults_in(`[[{"value": "é"}, {"value": "B"}]]`, `[["É", ["A", "B"]]]`) == []
+  expect solution_faults_in(`[[{"value": 0}, {"value": " "}]]`, `[["A", "B"]]`) == []
   expect solution_faults_in(`[[{"value": "B"}]]`, `[["A"]]`)
     == [`row 1, column 1: is given as "B", but its solution is "A"`]
 }

@@ -71,6 +71,10 @@ spec fn begins(grid: Grid, at: Position, direction: Direction) -> Bool {
   connects_from(grid, at, direction, 0) and not connects_from(grid, at, direction, -1)
 }
 
+pub spec fn lies_in_answer(grid: Grid, at: Position, direction: Direction) -> Bool {
+  connects_from(grid, at, direction, 0) or connects_from(grid, at, direction, -1)
+}
+
 spec fn needs_number(grid: Grid, at: Position) -> Bool {
   begins(grid, at, :across) or begins(grid, at, :down)
 }

@@ -33,7 +33,7 @@ fn disagreements(crossword: Crossword, grid: Grid) -> List<Fault> {
 
   claim if result.is_empty() {
     every at: Position {
-      if checks.is_in_puzzle(crossword, at) { checks.is_solved(crossword, at) }
+      if checks.is_in_puzzle(crossword, at) { checks.is_solved(crossword, grid, at) }
     }
   }
 
