@@ -49,16 +49,20 @@ fn entry_of(answer: Answer) -> Entry {
   Entry { number: answer.number, direction: answer.direction }
 }
 
-// A link with no direction runs the clue's own way if there's such an answer, unless that's the
-// very answer that the clue begins with.
+// A link with no direction runs the clue's own way, unless its only answer runs the other way.
 fn resolve(link: Link, clue: Clue, answers: Map<Entry, Answer>) -> Entry {
   if link.direction is some(direction) { return Entry { number: link.number, direction } }
   along = Entry { number: link.number, direction: clue.entry.direction }
   crossing = Entry { number: link.number, direction: clue.entry.direction.other() }
-  if answers.has(crossing) and (along == clue.entry or not answers.has(along)) {
-    crossing
+  if answers.has(crossing) and not answers.has(along) { crossing } else { along }
+}
+
+// A clue that continues in its own number, as in "1/1", is for both answers from that square.
+fn continuation(link: Link, clue: Clue, answers: Map<Entry, Answer>) -> Entry {
+  if link.direction is none and link.number == clue.entry.number {
+    Entry { number: link.number, direction: clue.entry.direction.other() }
   } else {
-    along
+    resolve(link, clue, answers)
   }
 }
 
@@ -74,7 +78,7 @@ fn unclued_answers(clues: [Clue], answers: Map<Entry, Answer>) -> List<Fault> {
     invariant every entry in continued { has_clue(clues, entry) }
 
     counts.increment(clue.entry)
-    for link in clue.continued { continued.add(resolve(link, clue, answers)) }
+    for link in clue.continued { continued.add(continuation(link, clue, answers)) }
   }
 
   var faults = List<Fault>()
@@ -97,7 +101,7 @@ fn clue_problems(
 ) -> List<Text> {
   claim if result.is_empty() { answers.has(clue.entry) }
 
-  entries = [clue.entry] + clue.continued.map(link => resolve(link, clue, answers))
+  entries = [clue.entry] + clue.continued.map(link => continuation(link, clue, answers))
   var problems = List<Text>(), parts = List<Answer>()
   for entry in entries {
     if answers.get(entry) is some(answer) {

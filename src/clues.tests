@@ -93,6 +93,19 @@ test "a clue may be for both answers that begin on a square" {
   expect faults_with(`{"Across": [["1/1", "a"], [3, "b"]], "Down": [[2, "c"]]}`) == []
 }
 
+test "a clue for both answers from a square needs both to exist" {
+  expect faults_with(`{"Across": [[1, "a"], ["3/3", "b"]], "Down": [[1, "c"], ["2/2", "d"]]}`) == [
+    "row 1, column 3: clue 2 in the Down list is for 2 Across, which isn't in the grid",
+    "row 3, column 1: clue 2 in the Across list is for 3 Down, which isn't in the grid",
+  ]
+}
+
+test "a mention with no direction may be of either answer, or the clue's own" {
+  clue = `{"number": 3, "references": [{"number": 1}, {"number": 2}, {"number": 3}], "clue": "b"}`
+  expect faults_with("\{\"Across\": [[1, \"a\"], {clue}], \"Down\": [[1, \"c\"], [2, \"d\"]]}")
+    == []
+}
+
 test "a mention isn't a clue" {
   clue = `{"number": 1, "references": [{"direction": "Across", "number": 3}], "clue": "a"}`
   expect faults_with("\{\"Across\": [{clue}], \"Down\": [[1, \"b\"], [2, \"c\"]]}")

@@ -54,5 +54,7 @@ check(
 check("a long answer", 100000, 1, one_row(100000, [{"number": 1, "clue": "a", "answer": "A" * 100000}]), "No faults.")
 check("many clues for one answer", 500, 1, one_row(500, [{"number": 1, "clue": "a", "answer": "A" * 500}] * 500), "1 fault:")
 
-repeated = {"numbers": [1] * 30000, "clue": "a", "answer": "A", "enumeration": "1", "cells": [[1, 1]]}
+details = {"clue": "a", "answer": "A", "enumeration": "1", "cells": [[1, 1]]}
+repeated = {"number": 1, "continued": [{"number": 1, "direction": "Across"}] * 29999, **details}
 check("a clue that repeats a long answer", 30000, 1, one_row(30000, [repeated]), "3 faults:")
+check("a clue that repeats its number", 30000, 1, one_row(30000, [{"numbers": [1] * 30000, **details}]), "29,999 faults:")
