@@ -26,8 +26,14 @@ pub fn Checker.new(crossword: Crossword, answers: Map<Entry, Answer>) -> Checker
   Checker { origin: origin_of(crossword.clues, answers), spellings }
 }
 
+pub spec fn has_details(clue: Clue) -> Bool {
+  clue.answer is not none or clue.enumeration is not none or clue.cells is not none
+}
+
 // `parts` are the answers that the clue is for, in order.
 pub fn Checker.problems(self, clue: Clue, parts: [Answer]) -> List<Text> {
+  claim has_details(clue) or result.is_empty()
+
   var found = List<Text>()
   if clue.cells is some(cells)
       and not @are_cells_of(parts, cells)

@@ -4,38 +4,76 @@ import ./crossword { Clue, Crossword, Entry, Link }
 import ./faults { Fault }
 import ./grid { Answer, Position }
 
-spec fn is_named_by(clue: Clue, entry: Entry) -> Bool {
-  clue.entry == entry or any link in clue.continued {
-    link.number == entry.number and (link.direction is none or link.direction == entry.direction)
+// The one answer that a clue's further number stands for.
+spec fn further_entry(link: Link, clue: Clue, answers: Map<Entry, Answer>) -> Entry {
+  if link.direction is some(direction) { return Entry { number: link.number, direction } }
+  across = Entry { number: link.number, direction: :across }
+  down = Entry { number: link.number, direction: :down }
+  (own_way, other_way) = if clue.entry.direction == :across {
+    (across, down)
+  } else {
+    (down, across)
+  }
+
+  if own_way != clue.entry and answers.has(own_way) { own_way } else { other_way }
+}
+
+spec fn is_continued(clues: [Clue], answers: Map<Entry, Answer>, entry: Entry) -> Bool {
+  any clue in clues {
+    any link in clue.continued { further_entry(link, clue, answers) == entry }
   }
 }
 
-spec fn has_clue(clues: [Clue], entry: Entry) -> Bool {
-  any clue in clues { is_named_by(clue, entry) }
+// An answer has one clue of its own, or none if another continues in it.
+spec fn is_clued(clues: [Clue], answers: Map<Entry, Answer>, entry: Entry) -> Bool {
+  own = clues.count(clue => clue.entry == entry)
+  own == 1 or (own == 0 and is_continued(clues, answers, entry))
 }
 
-// Every answer has a clue, and every clue begins with an answer.
-pub spec fn are_matched(clues: [Clue], answers: [Answer]) -> Bool {
-  (every answer in answers {
-    has_clue(clues, Entry { number: answer.number, direction: answer.direction })
-  })
-    and every clue in clues {
-      any answer in answers {
-        answer.number == clue.entry.number and answer.direction == clue.entry.direction
-      }
+spec fn can_be_mentioned(link: Link, answers: Map<Entry, Answer>) -> Bool {
+  (link.direction != :down and answers.has(Entry { number: link.number, direction: :across }))
+    or (link.direction != :across and answers.has(Entry { number: link.number, direction: :down }))
+}
+
+// A clue isn't blank, and every answer that it names is in the grid.
+spec fn is_answered(clue: Clue, answers: Map<Entry, Answer>) -> Bool {
+  not clue.is_blank
+    and answers.has(clue.entry)
+    and (every link in clue.continued { answers.has(further_entry(link, clue, answers)) })
+    and every link in clue.references { can_be_mentioned(link, answers) }
+}
+
+pub spec fn are_matched(clues: [Clue], answers: Map<Entry, Answer>) -> Bool {
+  (every entry, _ in answers { is_clued(clues, answers, entry) })
+    and every clue in clues { is_answered(clue, answers) }
+}
+
+pub fn index_by_entry(answers: [Answer]) -> Map<Entry, Answer> {
+  claim every entry: Entry {
+    result.has(entry) == any answer in answers {
+      answer.number == entry.number and answer.direction == entry.direction
     }
+  }
+
+  Map.of(answers, answer => (Entry { number: answer.number, direction: answer.direction }, answer))
 }
 
 pub fn clue_faults(crossword: Crossword, answers: [Answer]) -> List<Fault> {
-  claim if result.is_empty() { are_matched(crossword.clues, answers) }
+  claim if result.is_empty() { are_matched(crossword.clues, index_by_entry(answers)) }
 
-  by_entry = Map.of(answers, answer => (entry_of(answer), answer))
+  // Apart from what clues say of their answers' letters and squares, nothing else is a fault.
+  claim if are_matched(crossword.clues, index_by_entry(answers))
+      and crossword.clues.all(clue => not clue_details.has_details(clue)) {
+    result.is_empty()
+  }
+
+  by_entry = index_by_entry(answers)
   squares = squares_by_number(crossword, answers)
   details = clue_details.Checker(crossword, by_entry)
   var faults = unclued_answers(crossword.clues, by_entry)
   for index, clue in crossword.clues {
     invariant if faults.is_empty() {
-      every done in crossword.clues[..index] { by_entry.has(done.entry) }
+      every done in crossword.clues[..index] { is_answered(done, by_entry) }
     }
 
     at: Position? = squares.get(clue.entry.number)
@@ -43,10 +81,6 @@ pub fn clue_faults(crossword: Crossword, answers: [Answer]) -> List<Fault> {
   }
 
   faults
-}
-
-fn entry_of(answer: Answer) -> Entry {
-  Entry { number: answer.number, direction: answer.direction }
 }
 
 // A link with no direction runs the clue's own way, unless its only answer runs the other way.
@@ -59,6 +93,11 @@ fn resolve(link: Link, clue: Clue, answers: Map<Entry, Answer>) -> Entry {
 
 // A clue that continues in its own number, as in "1/1", is for both answers from that square.
 fn continuation(link: Link, clue: Clue, answers: Map<Entry, Answer>) -> Entry {
+  // If the grid has no such answer, the direction only matters to the fault's wording.
+  claim if answers.has(result) or answers.has(further_entry(link, clue, answers)) {
+    result == further_entry(link, clue, answers)
+  }
+
   if link.direction is none and link.number == clue.entry.number {
     Entry { number: link.number, direction: clue.entry.direction.other() }
   } else {
@@ -68,17 +107,30 @@ fn continuation(link: Link, clue: Clue, answers: Map<Entry, Answer>) -> Entry {
 
 // An answer needs exactly one clue of its own, but can do without if another clue continues in it.
 fn unclued_answers(clues: [Clue], answers: Map<Entry, Answer>) -> List<Fault> {
-  claim if result.is_empty() {
-    every entry, _ in answers { has_clue(clues, entry) }
-  }
+  claim result.is_empty() == every entry, _ in answers { is_clued(clues, answers, entry) }
 
   var counts = Map<Entry, Int>(), continued = Set<Entry>()
-  for clue in clues {
-    invariant every entry, _ in counts { has_clue(clues, entry) }
-    invariant every entry in continued { has_clue(clues, entry) }
+  for index, clue in clues {
+    invariant every entry: Entry {
+      (counts.get(entry) else 0) == clues[..index].count(done => done.entry == entry)
+    }
+
+    invariant every entry, _ in answers {
+      continued.has(entry) == is_continued(clues[..index], answers, entry)
+    }
 
     counts.increment(clue.entry)
-    for link in clue.continued { continued.add(continuation(link, clue, answers)) }
+    for links_done, link in clue.continued {
+      invariant every entry, _ in answers {
+        continued.has(entry)
+          == (is_continued(clues[..index], answers, entry)
+            or any done in clue.continued[..links_done] {
+              further_entry(done, clue, answers) == entry
+            })
+      }
+
+      continued.add(continuation(link, clue, answers))
+    }
   }
 
   var faults = List<Fault>()
@@ -99,11 +151,14 @@ fn clue_problems(
   answers: Map<Entry, Answer>,
   details: clue_details.Checker,
 ) -> List<Text> {
-  claim if result.is_empty() { answers.has(clue.entry) }
+  claim if result.is_empty() { is_answered(clue, answers) }
+  claim if is_answered(clue, answers) and not clue_details.has_details(clue) { result.is_empty() }
 
   entries = [clue.entry] + clue.continued.map(link => continuation(link, clue, answers))
   var problems = List<Text>(), parts = List<Answer>()
-  for entry in entries {
+  for index, entry in entries {
+    invariant problems.is_empty() == every done in entries[..index] { answers.has(done) }
+
     if answers.get(entry) is some(answer) {
       parts.push(answer)
     } else {
@@ -111,9 +166,18 @@ fn clue_problems(
     }
   }
 
+  prove entries[0] == clue.entry
+  prove every index, link in clue.continued {
+    answers.has(entries[index + 1]) == answers.has(further_entry(link, clue, answers))
+  }
+
   if parts.size == entries.size { problems += details.problems(clue, parts) }
 
-  for link in clue.references {
+  spec was_sound = problems.is_empty()
+  for index, link in clue.references {
+    invariant problems.is_empty()
+      == (was_sound and every done in clue.references[..index] { can_be_mentioned(done, answers) })
+
     entry = resolve(link, clue, answers)
     if not answers.has(entry) {
       problems.push("the clue for {clue.entry} refers to {entry}, which isn't in the grid")

@@ -26,7 +26,10 @@ pub fn check(source: [u8]) -> Report fails ipuz.Refusal {
 fn disagreements(crossword: Crossword, grid: Grid) -> List<Fault> {
   // No check's findings are lost on the way to the verdict.
   claim if result.is_empty() { checks.matches_dimensions(crossword) }
-  claim if result.is_empty() { clues.are_matched(crossword.clues, grid.answers()) }
+  claim if result.is_empty() {
+    clues.are_matched(crossword.clues, clues.index_by_entry(grid.answers()))
+  }
+
   claim if result.is_empty() {
     every at: Position { not checks.is_misnumbered(crossword, grid.numbers(), at) }
   }
