@@ -2,7 +2,7 @@
 import unicode
 import ./crossword { Cell, Crossword, Solution }
 import ./faults { Fault, excerpt, quoted }
-import ./grid { Direction, Grid, Position, is_read_before, lies_in_answer }
+import ./grid { Answer, Direction, Grid, Position, connects_from, is_read_before, lies_in_answer }
 
 spec fn has_size<T: Exact>(rows: [List<T>], width: Int, height: Int) -> Bool {
   rows.size == height and every row in rows { row.size == width }
@@ -62,7 +62,7 @@ pub spec fn is_misnumbered(
   }
 }
 
-spec fn reports(faults: [Fault], at: Position) -> Bool {
+pub spec fn reports(faults: [Fault], at: Position) -> Bool {
   any fault in faults { fault.at == at }
 }
 
@@ -71,6 +71,8 @@ pub fn number_faults(crossword: Crossword, numbers: Map<Position, Int>) -> List<
   claim every at: Position {
     reports(result, at) == is_misnumbered(crossword, numbers, at)
   }
+
+  claim every fault in result { fault.at is not none }
 
   var faults = List<Fault>()
   for row, cells in crossword.cells {
@@ -142,12 +144,44 @@ pub spec fn is_unsolved(crossword: Crossword, grid: Grid, at: Position) -> Bool 
   is_in_puzzle(crossword, at) and not is_solved(crossword, grid, at)
 }
 
+spec fn has_letter(crossword: Crossword, answer: Answer, offset: Int) -> Bool {
+  rows = crossword.solution else return false
+  start = answer.start
+  match answer.direction {
+    :across => rows.get(start.row) is some(row)
+      and row.get(start.column + offset) is some(square)
+      and square.across.size > 0
+    :down => rows.get(start.row + offset) is some(row)
+      and row.get(start.column) is some(square)
+      and square.down.size > 0
+  }
+}
+
+// The harm that `is_solved` is there to prevent: an answer that lacks one of its letters.
+pub proof fn no_letter_is_missing(crossword: Crossword, grid: Grid, answer: Answer, offset: Int) {
+  require grid == crossword.grid(), grid.answers().has(answer), 0 <= offset < answer.length
+  require every at: Position { not is_unsolved(crossword, grid, at) }
+  claim has_letter(crossword, answer, offset)
+
+  prove connects_from(grid, answer.start, answer.direction, min(offset, answer.length - 2))
+
+  at = match answer.direction {
+    :across => Position { row: answer.start.row, column: answer.start.column + offset }
+    :down => Position { row: answer.start.row + offset, column: answer.start.column }
+  }
+
+  prove lies_in_answer(grid, at, answer.direction)
+  prove is_in_puzzle(crossword, at)
+  prove not is_unsolved(crossword, grid, at)
+}
+
 // A square that's only in the solution grid is left to `size_faults`.
 pub fn solution_faults(crossword: Crossword, grid: Grid) -> List<Fault> {
   claim if crossword.solution is none {
     not result.is_empty()
   } else {
-    every at: Position { reports(result, at) == is_unsolved(crossword, grid, at) }
+    (every at: Position { reports(result, at) == is_unsolved(crossword, grid, at) })
+      and every fault in result { fault.at is not none }
   }
 
   if crossword.solution is none { return [Fault { message: "the file has no solution grid" }] }

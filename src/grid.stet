@@ -60,7 +60,7 @@ spec fn connects(grid: Grid, row: Int, column: Int, direction: Direction) -> Boo
 }
 
 // The same, for the square that's `offset` squares on from `start`.
-spec fn connects_from(grid: Grid, start: Position, direction: Direction, offset: Int) -> Bool {
+pub spec fn connects_from(grid: Grid, start: Position, direction: Direction, offset: Int) -> Bool {
   match direction {
     :across => connects(grid, start.row, start.column + offset, :across)
     :down => connects(grid, start.row + offset, start.column, :down)

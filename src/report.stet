@@ -1,16 +1,67 @@
 // Runs every check on a file, and words the result.
 import printf
 import ./checks
+import ./clue_details
 import ./clues
-import ./crossword { Crossword }
+import ./crossword { Crossword, Entry }
 import ./faults { Fault }
-import ./grid { Grid, Position }
+import ./grid { Answer, Grid, Position }
 import ./ipuz
 import ./picture
 
 pub data Report { faults: List<Fault>, unchecked: List<Text>, picture: List<Text> }
 
+// The rules that a crossword has to keep, given the numbers and answers that its grid implies.
+spec fn is_sound(
+  crossword: Crossword,
+  grid: Grid,
+  numbers: Map<Position, Int>,
+  answers: Map<Entry, Answer>,
+) -> Bool {
+  checks.matches_dimensions(crossword)
+    and crossword.solution is not none
+    and (every at: Position { not checks.is_misnumbered(crossword, numbers, at) })
+    and (every at: Position { not checks.is_unsolved(crossword, grid, at) })
+    and clues.are_matched(crossword.clues, answers)
+}
+
 pub fn check(source: [u8]) -> Report fails ipuz.Refusal {
+  // Every file that can be read is checked against its own grid, and no fault is lost or added.
+  claim if ipuz.read(source) returns read {
+    found_in_grid = disagreements(read.crossword, read.crossword.grid())
+    succeeds and is_permutation(result.faults, read.faults + found_in_grid)
+  } else {
+    fails
+  }
+
+  // A file only passes if it's sound.
+  claim if succeeds and result.faults.is_empty() and ipuz.read(source) returns read {
+    own = read.crossword.grid()
+    read.faults.is_empty()
+      and is_sound(read.crossword, own, own.numbers(), clues.index_by_entry(own.answers()))
+  }
+
+  // A sound file passes, if its clues give no answer, enumeration or cells, which could be wrong.
+  claim if ipuz.read(source) returns read {
+    own = read.crossword.grid()
+    if read.faults.is_empty()
+        and is_sound(read.crossword, own, own.numbers(), clues.index_by_entry(own.answers()))
+        and read.crossword.clues.all(clue => not clue_details.has_details(clue)) {
+      succeeds and result.faults.is_empty()
+    }
+  }
+
+  // A wrong number or solution is reported at its square, whatever else is wrong.
+  claim if succeeds and ipuz.read(source) returns read {
+    own = read.crossword.grid()
+    every at: Position {
+      if checks.is_misnumbered(read.crossword, own.numbers(), at)
+          or (read.crossword.solution is not none and checks.is_unsolved(read.crossword, own, at)) {
+        checks.reports(result.faults, at)
+      }
+    }
+  }
+
   reading = ipuz.read(source)
   crossword = reading.crossword
   grid = crossword.grid()
@@ -25,18 +76,24 @@ pub fn check(source: [u8]) -> Report fails ipuz.Refusal {
 
 fn disagreements(crossword: Crossword, grid: Grid) -> List<Fault> {
   // No check's findings are lost on the way to the verdict.
-  claim if result.is_empty() { checks.matches_dimensions(crossword) }
-  claim if result.is_empty() {
-    clues.are_matched(crossword.clues, clues.index_by_entry(grid.answers()))
-  }
+  claim every fault in checks.size_faults(crossword) { result.has(fault) }
+  claim every fault in checks.number_faults(crossword, grid.numbers()) { result.has(fault) }
+  claim every fault in checks.solution_faults(crossword, grid) { result.has(fault) }
+  claim every fault in clues.clue_faults(crossword, grid.answers()) { result.has(fault) }
 
   claim if result.is_empty() {
-    every at: Position { not checks.is_misnumbered(crossword, grid.numbers(), at) }
+    is_sound(crossword, grid, grid.numbers(), clues.index_by_entry(grid.answers()))
   }
 
-  claim if result.is_empty() {
-    every at: Position {
-      if checks.is_in_puzzle(crossword, at) { checks.is_solved(crossword, grid, at) }
+  claim if is_sound(crossword, grid, grid.numbers(), clues.index_by_entry(grid.answers()))
+      and crossword.clues.all(clue => not clue_details.has_details(clue)) {
+    result.is_empty()
+  }
+
+  claim every at: Position {
+    if checks.is_misnumbered(crossword, grid.numbers(), at)
+        or (crossword.solution is not none and checks.is_unsolved(crossword, grid, at)) {
+      checks.reports(result, at)
     }
   }
 
