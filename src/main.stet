@@ -19,6 +19,21 @@ fn stop(exit_code: u8, message: Str) -> u8 {
 }
 
 fn main() -> u8 {
+  // All of the input is checked.
+  claim before report.check(checked_bytes) {
+    last io.Reader.read_all returned read and read == checked_bytes
+  }
+
+  // Once the options are read, 0 and 1 are the verdicts of a report that was printed in full.
+  claim if result <= 1 and cli.report never called {
+    any report.check(_) returned verdict {
+      (result == 0) == verdict.faults.is_empty() and io.printed() == verdict.text().bytes
+    }
+  }
+
+  // A crossword that could be checked gets its verdict, unless the report can't be written.
+  claim result <= 1 or not report.check returned _ or io.with_stdout failed _
+
   options = cli.read<Options>("ipuzcheck") catch e { return cli.report(e) }
   source = io.reader_or_stdin(options.file.path()).read_all() catch e { return stop(2, "{e}") }
   checked = report.check(source) catch refusal {

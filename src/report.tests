@@ -130,7 +130,14 @@ test "each mistake is reported at its square, and nothing else is" (draft: Draft
     }
   }
 
-  expect check(draft.file()).faults.map(fault => copy fault.line().cut(':').0) == expected
+  checked = check(draft.file())
+  expect checked.faults.map(fault => copy fault.line().cut(':').0) == expected
+
+  // What's printed is a count, a line for each fault, a blank line and the picture.
+  text = checked.text()
+  printed = text.lines().map(line => copy line)
+  expect printed[1..=expected.size] == checked.faults.map(fault => "  {fault.line()}")
+  expect printed[expected.size + 2..] == checked.picture
 }
 
 fn Sketch.square_at(self, row: Int, column: Int) -> model.Square {

@@ -33,5 +33,15 @@ expect_text out 'the puzzle has 1 row, but the height is 2'
 expect_exit 2 "$PROGRAM" missing
 expect_text err 'no such file or folder'
 
+echo '{}' > empty.ipuz
+expect_exit 2 "$PROGRAM" empty.ipuz
+expect_text err 'empty.ipuz: "version": is needed'
+
+# A report that's lost mustn't look like a pass.
+if [ -w /dev/full ]; then
+  expect_exit 3 sh -c '"$PROGRAM" sound.ipuz > /dev/full'
+  expect_text err 'the report is incomplete'
+fi
+
 expect_exit 0 "$PROGRAM" --help
 expect_text out usage
