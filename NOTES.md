@@ -24,6 +24,7 @@
 - An enumeration may count either squares or letters, where a square holds several.
 - A clue's `cells` are a column and then a row. They count from 0 if most of the file's do, and otherwise from 1. A linked clue may list all of its squares, or just its first answer's.
 - A grid that doesn't match the dimensions is a fault, and is then checked as it's written. What's missing from a short row of the puzzle counts as a void.
+- A fault quotes at most 40 characters, and 400 bytes, of a value from the file.
 - A cell that can't be read is a fault, and counts as playable and empty. A style that isn't defined, or bars other than T, R, B and L, are faults and have no effect.
 - A file with a repeated key in an object, or with the same mark for `block` and `empty`, is refused.
 - In the drawing, A/B shows alternatives and A→B↓ a value for each direction. A value of over 8 columns is cut short, and listed in full below. So is a value on a block or a void, which isn't drawn. Control characters are replaced.

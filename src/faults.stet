@@ -17,9 +17,14 @@ pub fn in_reading_order(faults: [Fault]) -> List<Fault> {
 
 const max_excerpt_graphemes = 40
 
+// One grapheme may have any number of accents, and an excerpt may be repeated for every clue.
+const max_excerpt_bytes = 400
+
 // Enough of a value from the file to recognize it by in a message.
 pub fn excerpt(text: Str) -> Text {
-  start = unicode.first_graphemes(text, max_excerpt_graphemes)
+  claim result.size <= max_excerpt_bytes + "…".size
+
+  start = unicode.first_graphemes(text.first_bytes(max_excerpt_bytes), max_excerpt_graphemes)
   if start.size == text.size { text } else { "{start}…" }
 }
 
@@ -28,3 +33,4 @@ pub fn quoted(text: Str) -> Text { json.quote(excerpt(text)) }
 expect quoted("A") == `"A"`
 expect excerpt("é".repeat(40)) == "é".repeat(40)
 expect excerpt("é".repeat(41)) == "é".repeat(40) + "…"
+expect excerpt("e" + "\u{301}".repeat(1000)) == "e" + "\u{301}".repeat(199) + "…"

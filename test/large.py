@@ -1,5 +1,6 @@
 #!/usr/bin/env python3
-# Runs the built program on very large and lopsided files. None may crash it or take long.
+# Runs the built program on very large and lopsided files. None may crash it,
+# take long or print far more than it holds.
 import json
 import os
 import subprocess
@@ -16,6 +17,7 @@ def check(name, width, height, fields, first_line):
     print(f"{name}: {len(source)} bytes in, {len(run.stdout)} out, {time.monotonic() - started:.1f} s")
     assert run.returncode == (0 if first_line == "No faults." else 1), (name, run.stderr)
     assert run.stdout.split(b"\n", 1)[0].decode() == first_line, (name, run.stdout[:200])
+    assert len(run.stdout) < 100 * len(source), name
 
 
 def open_grid(side):
@@ -58,3 +60,6 @@ details = {"clue": "a", "answer": "A", "enumeration": "1", "cells": [[1, 1]]}
 repeated = {"number": 1, "continued": [{"number": 1, "direction": "Across"}] * 29999, **details}
 check("a clue that repeats a long answer", 30000, 1, one_row(30000, [repeated]), "3 faults:")
 check("a clue that repeats its number", 30000, 1, one_row(30000, [{"numbers": [1] * 30000, **details}]), "29,999 faults:")
+
+heading = "Across:a" + "\u0301" * 20000
+check("a heading of one huge letter", 2, 1, {**one_row(2, []), "clues": {heading: [[9, "a"]] * 5000}}, "5,001 faults:")
