@@ -103,15 +103,42 @@ fn disagreements(crossword: Crossword, grid: Grid) -> List<Fault> {
     + clues.clue_faults(crossword, grid.answers())
 }
 
+spec fn is_safe_to_print(text: Str) -> Bool {
+  every c in text.chars { c == '\n' or not c.is_unsafe_to_print() }
+}
+
 // Much of this comes from the file, so control characters are replaced in all of it.
 pub fn Report.text(self) -> Text {
+  claim is_safe_to_print(result)
+
   var text = ""
   for section in [@fault_lines(), @unchecked_lines(), @picture] {
-    if not text.is_empty() and not section.is_empty() { text.add("\n") }
-    for line in section { text.add("{printf.replace_control_chars(line)}\n") }
+    invariant is_safe_to_print(text)
+
+    if not text.is_empty() and not section.is_empty() { add_line(edit text, "") }
+    for line in section {
+      invariant is_safe_to_print(text)
+
+      add_line(edit text, line)
+    }
   }
 
   text
+}
+
+fn add_line(edit text: Text, line: Str) {
+  claim if is_safe_to_print(old text) { is_safe_to_print(text) }
+
+  safe = printf.replace_control_chars(line)
+  prove is_safe_to_print(safe)
+  spec before = text
+  text.add(safe)
+  proof utf8_chars_join(before, safe)
+  prove text.chars.remaining() == before.chars.remaining() + safe.chars.remaining()
+  spec middle = text
+  text.add("\n")
+  proof utf8_chars_join(middle, "\n")
+  prove text.chars.remaining() == middle.chars.remaining() + ['\n']
 }
 
 fn Report.fault_lines(self) -> List<Text> {
