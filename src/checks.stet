@@ -204,6 +204,8 @@ pub fn solution_faults(crossword: Crossword, grid: Grid) -> List<Fault> {
 }
 
 fn solution_problem(cell: Cell, found: read Solution?, grid: Grid, at: Position) -> Text? {
+  require at.row >= 0, at.column >= 0
+
   solution = found else return "is {cell.kind.phrase} in the puzzle, but missing from the solution"
   if solution.kind != cell.kind {
     return "is {cell.kind.phrase} in the puzzle, but {solution.kind.phrase} in the solution"
@@ -221,6 +223,8 @@ fn solution_problem(cell: Cell, found: read Solution?, grid: Grid, at: Position)
 }
 
 fn given_problem(given: Str, values: [Text]) -> Text? {
+  require values.size > 0
+
   key = unicode.name_key(given)
   if values.any(value => unicode.name_key(value) == key) { return none }
   "is given as {quoted(given)}, but its solution is {quoted(values[0])}"

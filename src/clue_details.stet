@@ -11,9 +11,11 @@ data Spelling {
   letter_count: Int,
 }
 
+type Origin = Int where 0 <= it <= 1
+
 // Each answer is spelled out just once, since clues may name a long one any number of times.
 pub type Checker {
-  origin: Int,                       // What the file's `cells` call the first row and column.
+  origin: Origin,                    // What the file's `cells` call the first row and column.
   spellings: Map<Answer, Spelling>,  // It lacks the answers that have a square with no solution.
 }
 
@@ -32,6 +34,7 @@ pub spec fn has_details(clue: Clue) -> Bool {
 
 // `parts` are the answers that the clue is for, in order.
 pub fn Checker.problems(self, clue: Clue, parts: [Answer]) -> List<Text> {
+  require parts.size > 0
   claim has_details(clue) or result.is_empty()
 
   var found = List<Text>()
@@ -53,8 +56,8 @@ pub fn Checker.problems(self, clue: Clue, parts: [Answer]) -> List<Text> {
   // Where a square holds several letters, setters count either the squares or the letters.
   if clue.enumeration is some(enumeration) {
     total = enumeration.lengths.sum(length => i128(length))
-    squares = parts.sum(part => part.length)
-    if total != squares and total != parts.sum(part => @spellings[part].letter_count) {
+    squares = square_count(parts)
+    if total != squares and total != parts.sum(part => i128(@spellings[part].letter_count)) {
       found.push(
         "the clue for {clue.entry} is enumerated {quoted(enumeration.text)}, but has {squares} squares"
       )
@@ -64,8 +67,10 @@ pub fn Checker.problems(self, clue: Clue, parts: [Answer]) -> List<Text> {
   found
 }
 
+fn square_count(parts: [Answer]) -> i128 { parts.sum(part => i128(part.length)) }
+
 // Some programs count `cells` from 0 and some from 1, so this goes by most of the file's clues.
-fn origin_of(clues: [Clue], answers: Map<Entry, Answer>) -> Int {
+fn origin_of(clues: [Clue], answers: Map<Entry, Answer>) -> Origin {
   var lead_of_zero = 0
   for clue in clues {
     if clue.cells is some(cells)
@@ -80,7 +85,7 @@ fn origin_of(clues: [Clue], answers: Map<Entry, Answer>) -> Int {
 }
 
 fn Checker.are_cells_of(self, parts: [Answer], cells: [(Int, Int)]) -> Bool {
-  cells.size == parts.sum(part => part.length)
+  cells.size == square_count(parts)
     and cells
       == parts.flat_map(part => part.squares().map(at => (at.column + @origin, at.row + @origin)))
 }
@@ -98,6 +103,8 @@ fn spelling_of(answer: Answer, crossword: Crossword) -> Spelling? {
 
 // Whether some choice of one value from each square spells the answer.
 fn Checker.can_spell(self, parts: [Answer], answer: Str) -> Bool {
+  require parts.all(part => @spellings.has(part))
+
   wanted = letters_of(answer)
   var ends = Set.of([0])
   for part in parts {
@@ -112,6 +119,9 @@ fn Checker.can_spell(self, parts: [Answer], answer: Str) -> Bool {
 
 // How much of `wanted` can be spelled after one more square, given how much could be before it.
 fn ends_after(choices: [Text], wanted: [u8], ends: Set<Int>) -> Set<Int> {
+  require ends.all(end => 0 <= end <= wanted.size)
+  claim result.all(end => 0 <= end <= wanted.size)
+
   var next = Set<Int>()
   for letters in choices {
     for end in ends {

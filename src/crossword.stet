@@ -58,6 +58,10 @@ pub fn Solution.values(self, direction: Direction) -> [Text] {
   }
 }
 
+pub fn Crossword.has_cell(self, at: Position) -> Bool {
+  0 <= at.row < @cells.size and 0 <= at.column < @cells[at.row].size
+}
+
 pub fn Crossword.solution_at(self, at: Position) -> read Solution? {
   rows = try @solution
   (try rows.get(at.row)).get(at.column)
@@ -65,6 +69,8 @@ pub fn Crossword.solution_at(self, at: Position) -> read Solution? {
 
 // A square of the puzzle has the styles that both grids give it.
 pub fn Crossword.style_at(self, at: Position) -> Style {
+  require @has_cell(at)
+
   style = @cells[at.row][at.column].style
   if @solution_at(at) is some(solution) { style.combined_with(solution.style) } else { style }
 }

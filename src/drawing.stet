@@ -24,6 +24,8 @@ fn junction(up: Stroke, right: Stroke, down: Stroke, left: Stroke) -> Char {
 
 // The line between a square and the one before it.
 fn stroke_before(grid: Grid, at: Position, direction: Direction) -> Stroke {
+  require at.along(direction) >= 0
+
   before = at.step(direction, -1)
   if grid.has_bar_after(before, direction) { return :thick }
   if grid.square(before).kind == :void and grid.square(at).kind == :void { :gap } else { :thin }
@@ -98,7 +100,7 @@ fn column_widths(faces: [List<Face>]) -> List<Int> {
   widths.map(width => max(width, least))
 }
 
-fn border_above(grid: Grid, row: Int, widths: [Int]) -> Text {
+fn border_above(grid: Grid, row: Size, widths: [Int]) -> Text {
   var line = ""
   for column in 0..=widths.size {
     at = Position { row, column }
@@ -117,7 +119,7 @@ fn border_above(grid: Grid, row: Int, widths: [Int]) -> Text {
   line
 }
 
-fn line_of(grid: Grid, row: Int, columns: Int, inside: fn(Int) -> Text) -> Text {
+fn line_of(grid: Grid, row: Size, columns: Size, inside: fn(Int) -> Text) -> Text {
   var line = ""
   for column in 0..=columns {
     line.add(stroke_before(grid, Position { row, column }, :across).vertical)

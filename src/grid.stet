@@ -9,15 +9,25 @@ pub fn Direction.other(self) -> Direction {
   if self == :across { :down } else { :across }
 }
 
+// An index into a list, or one step outside it.
+const max_coordinate = 1 << 56
+type Coordinate = Int where -1 <= it <= max_coordinate
+
 // Rows and columns count from 0 here, and from 1 in what's printed.
-pub data Position { row: Int, column: Int }
+pub data Position { row: Coordinate, column: Coordinate }
 
 Position is Shown {
   fn text(self) -> Text { "row {@row + 1}, column {@column + 1}" }
 }
 
+pub fn Position.along(self, direction: Direction) -> Coordinate {
+  if direction == :across { @column } else { @row }
+}
+
 // The position that's `count` squares further on, or further back if `count` is negative.
 pub fn Position.step(self, direction: Direction, count: Int) -> Position {
+  require -1 <= @along(direction) + count <= max_coordinate
+
   match direction {
     :across => Position { row: @row, column: @column + count }
     :down => Position { row: @row + count, column: @column }
@@ -37,7 +47,8 @@ pub data Square { kind: Kind, bars: Sides = Sides {} }
 // A faulty file's rows may differ in length. Whatever lies outside them is a void.
 pub data Grid { rows: List<List<Square>> }
 
-pub data Answer { number: Int, direction: Direction, start: Position, length: Int }
+pub data Answer { number: Int, direction: Direction, start: Position, length: Size }
+  where start.along(direction) + length <= max_coordinate
 
 // The spec's rules, for the claims below. They share no code with what they judge.
 
@@ -107,6 +118,8 @@ pub fn Grid.square(self, at: Position) -> Square {
 
 // Whether a bar lies between this square and the next.
 pub fn Grid.has_bar_after(self, at: Position, direction: Direction) -> Bool {
+  require at.along(direction) < max_coordinate
+
   here = @square(at).bars
   next = @square(at.step(direction, 1)).bars
   match direction {
@@ -128,6 +141,8 @@ fn Grid.starts_answer(self, at: Position, direction: Direction) -> Bool {
 
 // Whether an answer in this direction passes through the square.
 pub fn Grid.is_in_answer(self, at: Position, direction: Direction) -> Bool {
+  require at.along(direction) >= 0
+
   @runs_on(at, direction) or @runs_on(at.step(direction, -1), direction)
 }
 

@@ -2,6 +2,8 @@
 //
 // Exits with 0 if the crossword has no faults, 1 if it has some, 2 if it can't be checked, and 3 if
 // the report can't be written.
+must not panic
+
 import cli
 import io
 import system

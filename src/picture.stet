@@ -52,6 +52,8 @@ fn Picture.face(
   number: Int?,
   is_faulty: Bool,
 ) -> Face {
+  require crossword.has_cell(at)
+
   cell = crossword.cells[at.row][at.column]
   style = crossword.style_at(at)
   var face = Face {}, details = List<Text>()
