@@ -93,6 +93,13 @@ test "a clue may be for both answers that begin on a square" {
   expect faults_with(`{"Across": [["1/1", "a"], [3, "b"]], "Down": [[2, "c"]]}`) == []
 }
 
+test "a further number is the clue for only one of its two answers" {
+  expect faults_with(`{"Across": [["3/1", "a"]], "Down": [[2, "b"]]}`)
+    == ["row 1, column 1: 1 Down has no clue"]
+  expect faults_with(`{"Across": [[3, "a"]], "Down": [["2/1", "b"]]}`)
+    == ["row 1, column 1: 1 Across has no clue"]
+}
+
 test "a clue for both answers from a square needs both to exist" {
   expect faults_with(`{"Across": [[1, "a"], ["3/3", "b"]], "Down": [[1, "c"], ["2/2", "d"]]}`) == [
     "row 1, column 3: clue 2 in the Down list is for 2 Across, which isn't in the grid",

@@ -142,3 +142,84 @@ test "a value that can't be read is a fault" {
     `row 1, column 2: can't read "#" as a solution`,
   ]
 }
+
+// The proofs begin with what's been read, so these look for anything that's lost on the way there.
+
+type Scalar = null | block | zero | quoted_zero | blank | number | letter | truth
+
+table written(value: Scalar) -> Str {
+  :null        => "null"
+  :block       => `"#"`
+  :zero        => "0"
+  :quoted_zero => `"0"`
+  :blank       => `" "`
+  :number      => "7"
+  :letter      => `"A"`
+  :truth       => "true"
+}
+
+fn squares_of(marks: Str, cell: Str, solution: Str) -> Reading {
+  reading_of("{marks}\"puzzle\": [[{cell}]], \"solution\": [[{solution}]]")
+}
+
+test "a square is read the same in an object, whatever it holds and whatever the marks are" {
+  marks = each("", `"block": "A", "empty": 7, `)
+  value = each(written(each(Scalar.all)), "[{written(each(Scalar.all))}, \"B\"]")
+  expect squares_of(marks, "\{\"cell\": {value}}", "\{\"value\": {value}}")
+    == squares_of(marks, value, value)
+}
+
+test "a clue is kept or is a fault, whatever JSON it is" (sample: json.Sample) {
+  value = sample.tree().root().json()
+  for clue in [
+    value,
+    "[{value}, \"a\"]",
+    "\{\"number\": {value}}",
+    "\{\"numbers\": {value}}",
+    "\{\"numbers\": [1, {value}]}",
+  ] {
+    reading = reading_of("\"puzzle\": [], \"clues\": \{\"Down\": [{clue}, [2, \"b\"]]}")
+    expect reading.crossword.clues.last()?.entry == Entry { number: 2, direction: :down }
+    expect reading.crossword.clues.size == 2 or not reading.faults.is_empty()
+  }
+}
+
+type Small = Int where 1 <= it <= 4
+
+fn links_text(links: [(Small, Direction?)]) -> Text {
+  objects = links.map(((number, direction)) => if direction is some(way) {
+    "\{\"number\": {number}, \"direction\": \"{way.title}\"}"
+  } else {
+    "\{\"number\": {number}}"
+  })
+
+  "[{objects.join(", ")}]"
+}
+
+test "a linked clue keeps every number that it names, and gains none" (
+  entry: (Small, Direction),
+  joined: List<Small>,
+  listed: List<Small>,
+  continued: List<(Small, Direction?)>,
+  references: List<(Small, Direction?)>,
+) {
+  (first, direction) = entry
+  reading = reading_of("""
+    "puzzle": [], "clues": \{"{direction.title}": [\{
+      "number": "{first}{joined.map(number => "/{number}").join("")}", "numbers": {listed},
+      "continued": {links_text(continued)}, "references": {links_text(references)}, "clue": "a"}]}
+    """)
+  expect reading.faults == []
+  clue = reading.crossword.clues[0]
+  expect clue.entry == Entry { number: first, direction }
+  expect clue.references == references.map(link => Link { number: link.0, direction: link.1 })
+
+  // `numbers` may repeat the first number, and `continued` may say which way any other runs.
+  links = continued.map(link => Link { number: link.0, direction: link.1 })
+  var expected = Set.of(links)
+  for number in joined + listed.filter(number => number != first) {
+    if not links.any(link => link.number == number) { expected.add(Link { number }) }
+  }
+
+  expect Set.of(clue.continued) == expected
+}

@@ -79,6 +79,22 @@ test "what can't be checked exits with 2" with scenarios {
   })
 }
 
+test "a refusal prints no control character from the file" with scenarios {
+  text = `"\u001b[2J\n\u009b\u202e"`
+  file = each(
+    sound.replace(`"http://ipuz.org/v2"`, text),
+    sound.replace(`"http://ipuz.org/crossword#1"`, text),
+    sound.replace(`"puzzle"`, "\"block\": {text}, \"empty\": {text}, \"puzzle\""),
+    sound.replace(`"puzzle"`, `"clues": {"Down:\u001b[2J\u009b": 5}, "puzzle"`),
+    "\u{1b}[2J",
+  )
+  with_tool(() => {
+    refused = run_command("-", input: file)
+    expect refused.exit_code == 2 and refused.stdout == ""
+    expect refused.stderr.char_list().filter(c => c.is_unsafe_to_print()) == ['\n']
+  })
+}
+
 test "a reader that goes away ends the tool with 141" with scenarios {
   with_tool(() => {
     process = start_command("sound.ipuz")
