@@ -46,7 +46,7 @@ test "every answer needs a clue" {
 
 test "an answer can't have two clues, or a blank one" {
   expect faults_with_first(`[1, "Pet"], [1, "Lion"]`) == ["row 1, column 1: 1 Across has 2 clues"]
-  expect faults_with_first(each(`[1, " "]`, `[1, null]`, `{"number": 1}`))
+  expect faults_with_first(each(`[1, " "]`, `[1, "\u200b\u00ad"]`, `[1, null]`, `{"number": 1}`))
     == ["row 1, column 1: the clue for 1 Across is blank"]
 }
 
@@ -66,7 +66,20 @@ test "a clue that follows a wrong number is reported at that square" {
   ]
 }
 
+test "a clue is reported where its number belongs, and not where the file has it" {
+  members = """
+    "puzzle": [[0, 1]], "solution": [["H", "I"]], "clues": \{"Across": [[1, " "]]}
+    """
+  expect faults_in(file_of(2, 1, members)) == [
+    "row 1, column 1: has no number, but should be 1",
+    "row 1, column 1: the clue for 1 Across is blank",
+    "row 1, column 2: is numbered 1, but no answer begins here",
+  ]
+}
+
 test "a clue that can't be read is a fault" {
+  expect faults_with_first(`[1, "Pet"], [1, "Pet", 3]`)
+    == [`can't read [1,"Pet",3] as clue 2 in the Across list`]
   expect faults_with_first(`[1, "Pet"], "Loose", {"clue": "Loose"}, [1], ["A", "Lettered"]`) == [
     `clue 2 in the Across list has no number`,
     `clue 3 in the Across list has no number`,
@@ -80,6 +93,7 @@ test "one clue may be for several answers" {
   clue = each(
     `["1/2", "a"]`,
     `["1, 2", "a"]`,
+    `["1 & 2", "a"]`,
     `{"numbers": [1, "2"], "clue": "a"}`,
     `{"number": 1, "numbers": [1, 2], "clue": "a"}`,
     `{"number": 1, "continued": [{"direction": "Down", "number": 2}], "clue": "a"}`,
@@ -133,6 +147,9 @@ test "every answer that a clue names has to exist" {
 }
 
 test "a link that can't be read is a fault" {
+  link = `{"number":3,"direction":"Diagonal"}`
+  expect faults_with_first("\{\"number\": 1, \"clue\": \"a\", \"continued\": [{link}]}")
+    == ["can't read {link} as an Across or Down answer in clue 1 in the Across list"]
   expect faults_with_first(
     `{"number": 1, "clue": "a", "continued": [3], "references": 3}, {"numbers": [true]}`
   )
@@ -182,6 +199,34 @@ test "all of a file's cells count from the same origin" {
     == ["row 1, column 1: the clue for 1 Down lists cells that aren't its answer's"]
 }
 
+test "cells count from 1 if the clues are evenly split" {
+  expect faults_with("""
+    \{"Across": [\{"number": 1, "clue": "a", "cells": [[0, 0], [1, 0], [2, 0]]}, [3, "b"]],
+     "Down": [\{"number": 1, "clue": "c", "cells": [[1, 1], [1, 2], [1, 3]]}, [2, "d"]]}
+    """)
+    == ["row 1, column 1: the clue for 1 Across lists cells that aren't its answer's"]
+}
+
+test "a clue's cells are checked even if a square has no solution" {
+  expect faults_in(file_of(2, 1, """
+    "puzzle": [[1, 0]], "solution": [["A", 0]],
+    "clues": \{"Across": [\{"number": 1, "clue": "a", "answer": "XY", "cells": [[1, 1]]}]}
+    """))
+    == [
+      "row 1, column 1: the clue for 1 Across lists cells that aren't its answer's",
+      "row 1, column 2: has no solution",
+    ]
+}
+
+test "a down answer is spelled with the down values" {
+  (answer, count) = each(("DB", 0), ("AB", 1))
+  expect faults_in(file_of(1, 2, """
+    "puzzle": [[1], [0]], "solution": [[\{"Across": "A", "Down": "D"}], ["B"]],
+    "clues": \{"Down": [\{"number": 1, "clue": "a", "answer": "{answer}"}]}
+    """)).size
+    == count
+}
+
 fn rebus_with(enumeration: Str) -> report.Report {
   report.check(file_of(2, 1, """
     "puzzle": [[1, 0]], "solution": [[\{"Across": "HEART", "Down": "X"}, ["S", "H"]]],
@@ -194,8 +239,8 @@ test "an enumeration may count a rebus's squares or its letters" {
   expect rebus_with("5").faults.size == 1
 }
 
-test "an enumeration in words is named as not checked" {
-  checked = rebus_with("7, 2 words")
+test "an enumeration in words, or too large to read, is named as not checked" {
+  checked = rebus_with(each("7, 2 words", "2,99999999999999999999"))
   expect checked.faults == []
   expect checked.unchecked == ["the enumeration in clue 1 in the Across list"]
 }

@@ -32,6 +32,18 @@ test "a file may choose its own marks" {
     == [Cell { kind: :block }, Cell { kind: :playable }, Cell { kind: :playable, label: "#" }]
 }
 
+test "its own marks hold in the solution too" {
+  reading = reading_of(`"block": "*", "empty": ":", "puzzle": [], "solution": [["*", ":", "#"]]`)
+  expect reading.faults == []
+  expect reading.crossword.solution == [
+    [
+      Solution { kind: :block },
+      Solution { kind: :playable },
+      Solution { kind: :playable, across: ["#"], down: ["#"] },
+    ],
+  ]
+}
+
 test "a cell that can't be read is a fault, and counts as playable" {
   reading = reading_of(`"puzzle": [[0, true], [{"cell": [1]}]]`)
   expect reading.faults.map(fault => fault.line()) == [
@@ -101,6 +113,16 @@ test "a cell may name its style" {
     Style { is_circled: true, is_shaded: true, details: [`style "gold"`] },
   ]
   expect crossword.named_styles["gold"].details == [`color "FFD700"`]
+}
+
+test "a named style shades a square only if it has a highlight or a color" {
+  (style, is_shaded) = each(
+    (`{"highlight": true}`, true),
+    (`{"color": "FF0000", "highlight": false}`, true),
+    (`{"shapebg": "star"}`, false),
+  )
+  reading = reading_of("\"styles\": \{\"a\": {style}}, \"puzzle\": [[\{\"style\": \"a\"}]]")
+  expect reading.crossword.cells[0][0].style.is_shaded == is_shaded
 }
 
 test "a style that's undefined or can't be read is a fault" {

@@ -140,6 +140,13 @@ test "each mistake is reported at its square, and nothing else is" (draft: Draft
   expect printed[expected.size + 2..] == checked.picture
 }
 
+test "the drawing marks just the squares that have a fault, whichever check found it" {
+  checked = check(file_of(5, 1, """
+    "puzzle": [[1, 9, 0, true, 0]], "solution": [["A", "B", 0, "D", "E"]]
+    """))
+  expect checked.picture[2] == "  │1! │!  │!  │!  │   │"
+}
+
 fn Sketch.square_at(self, row: Int, column: Int) -> model.Square {
   if 0 <= row < @height and 0 <= column < @width { return @squares[row][column] }
   model.Square { kind: :void, bar: :no_bar }
