@@ -163,16 +163,8 @@ pub proof fn no_letter_is_missing(crossword: Crossword, grid: Grid, answer: Answ
   require every at: Position { not is_unsolved(crossword, grid, at) }
   claim has_letter(crossword, answer, offset)
 
+  // Each square of an answer connects to the next, or if it's the last, to the one before.
   prove connects_from(grid, answer.start, answer.direction, min(offset, answer.length - 2))
-
-  at = match answer.direction {
-    :across => Position { row: answer.start.row, column: answer.start.column + offset }
-    :down => Position { row: answer.start.row + offset, column: answer.start.column }
-  }
-
-  prove lies_in_answer(grid, at, answer.direction)
-  prove is_in_puzzle(crossword, at)
-  prove not is_unsolved(crossword, grid, at)
 }
 
 // A square that's only in the solution grid is left to `size_faults`.

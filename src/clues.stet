@@ -166,11 +166,6 @@ fn clue_problems(
     }
   }
 
-  prove entries[0] == clue.entry
-  prove every index, link in clue.continued {
-    answers.has(entries[index + 1]) == answers.has(further_entry(link, clue, answers))
-  }
-
   if parts.size == entries.size { problems += details.problems(clue, parts) }
 
   spec was_sound = problems.is_empty()

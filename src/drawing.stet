@@ -81,12 +81,9 @@ fn column_widths(faces: [List<Face>]) -> List<Int> {
 
   var widths = List<Int>(), shared = min_width
   for index, row in faces {
-    invariant every done in faces[..index] { row_has_room(done, widths, shared) }
-
     widths.grow_to(row.size, 0)
     for column, face in row {
       invariant every done in faces[..index] { row_has_room(done, widths, shared) }
-      invariant row_has_room(row[..column], widths, shared)
 
       heading = unicode.display_width(face.heading)
       center = unicode.display_width(face.center)

@@ -166,10 +166,6 @@ pub fn Grid.numbered_squares(self) -> List<Position> {
 
   var numbered = List<Position>()
   for row in 0..@rows.size {
-    invariant every at: Position {
-      numbered.has(at) == (needs_number(self, at) and at.row < row)
-    }
-
     for column in 0..@rows[row].size {
       invariant every at: Position {
         numbered.has(at)

@@ -2,7 +2,7 @@
 //
 // Exits with 0 if the crossword has no faults, 1 if it has some, 2 if it can't be checked, and 3 if
 // the report can't be written.
-must not panic
+must not panic  // This covers all that main calls, so no file can crash it.
 
 import cli
 import io

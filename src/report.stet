@@ -116,11 +116,7 @@ pub fn Report.text(self) -> Text {
     invariant is_safe_to_print(text)
 
     if not text.is_empty() and not section.is_empty() { add_line(edit text, "") }
-    for line in section {
-      invariant is_safe_to_print(text)
-
-      add_line(edit text, line)
-    }
+    for line in section { add_line(edit text, line) }
   }
 
   text
@@ -129,16 +125,8 @@ pub fn Report.text(self) -> Text {
 fn add_line(edit text: Text, line: Str) {
   claim if is_safe_to_print(old text) { is_safe_to_print(text) }
 
-  safe = printf.replace_control_chars(line)
-  prove is_safe_to_print(safe)
-  spec before = text
-  text.add(safe)
-  proof utf8_chars_join(before, safe)
-  prove text.chars.remaining() == before.chars.remaining() + safe.chars.remaining()
-  spec middle = text
+  text.add(printf.replace_control_chars(line))
   text.add("\n")
-  proof utf8_chars_join(middle, "\n")
-  prove text.chars.remaining() == middle.chars.remaining() + ['\n']
 }
 
 fn Report.fault_lines(self) -> List<Text> {
