@@ -4,6 +4,7 @@
 - **Does a bar that only the solution grid declares split an answer?** Here it does, since a cell keeps its style in either grid.
 - **Is "0" in the solution a digit or an empty square?** ipuz's default mark for an empty square is 0, and files write it both as 0 and as "0". Here both are empty, so that a missing solution is never passed. A puzzle that needs the digit has to set `empty` to something else.
 - **Is a square that belongs to no answer a fault?** The spec doesn't list it, so it isn't. It gets no number, and still needs a solution.
+- **Does rule 6 reach a value that has no place in the puzzle?** Here two don't show. A solution cell that lies outside the puzzle's rows isn't drawn, though the sizes are then a fault. And a solution's `value` is ignored in a direction for which the cell gives `Across` or `Down`.
 
 ## Rules that must always hold
 1. No answer runs through a block, a void or a bar, whichever neighbor declares the bar, and none stops short of one or of the edge.
@@ -20,6 +21,7 @@
 - Clues are matched with the numbers that the grid implies, and not with the file's. A clue with no answer is reported at the square that should have its number, or else the one that does, and always with its place in its list.
 - An answer has exactly one clue of its own, or none if another clue continues in it. A clue needs a text or an image.
 - A further number with no direction, as in "1/5", runs the clue's own way if there's such an answer, and otherwise the other way. "1/1" is both answers from square 1, and a fault if only one begins there.
+- A reference with no direction may be to either answer with its number.
 - A clue's `answer` is compared without case, spaces, punctuation or accents. A given value is compared without case.
 - An enumeration may count either squares or letters, where a square holds several.
 - A clue's `cells` are a column and then a row. They count from 0 if most of the file's do, and otherwise from 1. A linked clue may list all of its squares, or just its first answer's.
