@@ -80,6 +80,10 @@ test "an empty square isn't a solution, however it's written" {
     == ["row 1, column 2: has no solution"]
 }
 
+test "a control character isn't a solution" {
+  expect solution_faults_in(`[[1, 0]]`, `[["A", "\u0000"]]`) == ["row 1, column 2: has no solution"]
+}
+
 test "a solution for one direction doesn't do for the other" {
   expect solution_faults_in(`[[1, 0]]`, `[["A", {"Down": "B"}]]`)
     == ["row 1, column 2: has no solution for its across answer"]
