@@ -191,6 +191,39 @@ test "a square is read the same in an object, whatever it holds and whatever the
     == squares_of(marks, value, value)
 }
 
+fn reading_with_text(text: Str) -> Reading {
+  value = json.quote(text)
+  reading_of("""
+    "puzzle": [[{value}, \{"cell": {value}, "value": {value}}]],
+    "solution": [[{value}, [{value}], \{"value": {value}, "Down": {value}}]],
+    "clues": \{"Across": [[1, {value}],
+      \{"number": 2, "image": {value}, "answer": {value}, "enumeration": {value}}]}
+    """)
+}
+
+fn characters_in(property: Str) -> List<Char> {
+  ranges = unicode.property_ranges(property) else panic("Unicode has this property")
+  var characters = List<Char>()
+  for range in ranges.chunks(2) {
+    for code in range[0]..=range[1] {
+      characters.push(Char.of(u32(code)) else panic("no surrogate"))
+    }
+  }
+
+  characters
+}
+
+test "text with nothing visible in it is empty, wherever it is" {
+  property = each("Control", "Format", "White_Space", "Default_Ignorable_Code_Point")
+  text = characters_in(property).map(c => "{c}").join("")
+  expect reading_with_text(text) == reading_with_text("")
+
+  // One character that shows is enough.
+  value = text + each("A", "-", "♥", "\u{e34}", "\u{e000}") + text
+  expect reading_with_text(value).crossword.solution_at(Position { row: 0, column: 0 })?.across
+    == [value]
+}
+
 test "a clue is kept or is a fault, whatever JSON it is" (sample: json.Sample) {
   value = sample.tree().root().json()
   for clue in [
