@@ -17,7 +17,7 @@
 
 ## Other rules
 - Rows and columns count from 1 at the top left. Faults with no square come first, and the rest follow in reading order.
-- A number and the same digits in a string mean the same. A text with nothing visible in it is empty.
+- A number and the same digits in a string mean the same. A text with nothing visible in it, such as spaces or control characters, is empty.
 - Clues are matched with the numbers that the grid implies, and not with the file's. A clue with no answer is reported at the square that should have its number, or else the one that does, and always with its place in its list.
 - An answer has exactly one clue of its own, or none if another clue continues in it. A clue needs a text or an image.
 - A further number with no direction, as in "1/5", runs the clue's own way if there's such an answer, and otherwise the other way. "1/1" is both answers from square 1, and a fault if only one begins there.

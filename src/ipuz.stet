@@ -137,9 +137,11 @@ fn read_rows<T>(grid: Node, read_square: fn(Node, Position) -> T) -> List<List<T
 
 fn Reader.is_empty_mark(self, text: Str) -> Bool { text == @empty or is_invisible(text) }
 
-// Text that's pasted from a document may hold a zero-width space and nothing else.
-fn is_invisible(text: Str) -> Bool {
-  unicode.trim_where(text, c => c.is_space() or unicode.is_default_ignorable(c)).is_empty()
+// Text that's pasted or converted may hold a zero-width space, or a NUL, and nothing else.
+fn is_invisible(text: Str) -> Bool { unicode.trim_where(text, c => shows_nothing(c)).is_empty() }
+
+fn shows_nothing(c: Char) -> Bool {
+  c.is_space() or unicode.is_default_ignorable(c) or unicode.category(c) is :control | :format
 }
 
 fn Reader.cannot_read(edit self, at: Position?, what: Str, node: Node) {

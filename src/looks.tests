@@ -17,7 +17,7 @@ table Value | members: Str                | drawn: Str | in_full: Str {
   wide      | `"value": "日本"`           | "日本"     | "日本"
   too_wide  | `"value": "日本語の本"`     | "日本語…"  | "日本語の本"
   accented  | `"value": "E\u0301"`        | "E\u{301}" | "E\u{301}"
-  control   | `"value": "\u001b"`         | "�"        | `\u001b`
+  control   | `"value": "A\u001b"`        | "A�"       | `A\u001b`
   either    | `"value": ["A", "B"]`       | "A/B"      | "A/B"
   two_ways  | `"value": "A", "Down": "B"` | "A→B↓"     | "A→B↓"
   across    | `"Across": "A"`             | "A→"       | "A→"

@@ -60,17 +60,17 @@ test "a block and a void keep their styles" {
 test "a square shows all of its values, here or below" {
   members = """
     "puzzle": [[1, 0, 0, 0, 0]],
-    "solution": [["HEART", ["A", "B"], \{"Across": "C", "Down": "D"}, "SUPERCALIFRAGILISTIC", "\\u001b"]]
+    "solution": [["HEART", ["A", "B"], \{"Across": "C", "Down": "D"}, "SUPERCALIFRAGILISTIC", "A\\u001b"]]
     """
   expect picture_of(members) == """
          1    2   3      4      5
       ┌─────┬───┬────┬────────┬───┐
       │1    │   │    │*       │*  │
-    1 │HEART│A/B│C→D↓│SUPERCA…│ � │
+    1 │HEART│A/B│C→D↓│SUPERCA…│A� │
       └─────┴───┴────┴────────┴───┘
     * see below
     * row 1, column 4: solution "SUPERCALIFRAGILISTIC"
-    * row 1, column 5: solution "\\u001b"
+    * row 1, column 5: solution "A\\u001b"
     """
 }
 
