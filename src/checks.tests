@@ -107,6 +107,11 @@ test "blocks and voids have to line up" {
   }
 }
 
+test "a block in the solution can't also hold a letter" {
+  expect solution_faults_in(`[["#"]]`, `[[{"value": "#", "Across": "Q"}]]`)
+    == [`row 1, column 1: is a block, but has the solution "Q"`]
+}
+
 test "a given value has to be a solution" {
   expect solution_faults_in(`[[{"value": "é"}, {"value": "B"}]]`, `[["É", ["A", "B"]]]`) == []
   expect solution_faults_in(`[[{"value": 0}, {"value": " "}]]`, `[["A", "B"]]`) == []
