@@ -114,8 +114,8 @@ fn describe_label(label: Str) -> Text {
   }
 }
 
-// The solution grid has this square of the puzzle, as the same kind. If it's playable, it has a
-// value, and one for each answer that runs through it, and it accepts any value that's given.
+// The solution grid has this square of the puzzle, as the same kind, with a value just if it's
+// playable. It then has one for each answer that runs through it, and accepts any that's given.
 pub spec fn is_solved(crossword: Crossword, grid: Grid, at: Position) -> Bool {
   rows = crossword.solution else return false
   if not (is_in_puzzle(crossword, at) and at.row < rows.size and at.column < rows[at.row].size) {
@@ -124,7 +124,10 @@ pub spec fn is_solved(crossword: Crossword, grid: Grid, at: Position) -> Bool {
 
   solution = rows[at.row][at.column]
   cell = crossword.cells[at.row][at.column]
-  if cell.kind != :playable { return solution.kind == cell.kind }
+  if cell.kind != :playable {
+    return solution.kind == cell.kind and solution.across.size + solution.down.size == 0
+  }
+
   solution.kind == :playable
     and solution.across.size + solution.down.size > 0
     and (solution.across.size > 0 or not lies_in_answer(grid, at, :across))
