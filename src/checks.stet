@@ -206,15 +206,19 @@ fn solution_problem(cell: Cell, found: read Solution?, grid: Grid, at: Position)
     return "is {cell.kind.phrase} in the puzzle, but {solution.kind.phrase} in the solution"
   }
 
-  if cell.kind != :playable { return none }
-  if solution.across.is_empty() and solution.down.is_empty() { return "has no solution" }
+  values = solution.across + solution.down
+  if cell.kind != :playable {
+    return "is {cell.kind.phrase}, but has the solution {quoted(try values.first())}"
+  }
+
+  if values.is_empty() { return "has no solution" }
   for direction in Direction.all {
     if solution.values(direction).is_empty() and grid.is_in_answer(at, direction) {
       return "has no solution for its {direction.name} answer"
     }
   }
 
-  given_problem(try cell.given, solution.across + solution.down)
+  given_problem(try cell.given, values)
 }
 
 fn given_problem(given: Str, values: [Text]) -> Text? {
