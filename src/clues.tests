@@ -263,3 +263,14 @@ test "a wrong answer is shown beside each of its parts" {
     `row 1, column 1: the clue for 1 Across gives the answer "WON CAT", but the grid has "CAT" and "WON"`,
   ]
 }
+
+test "a linked clue's parts keep their order when just one is given a direction" {
+  linked = `"number": "1/2/3", "continued": [{"number": 3, "direction": "Across"}], "clue": "a"`
+  expect faults_with_first("\{{linked}, \"answer\": \"CAT TON WON\"}") == []
+  expect faults_with_first("\{{linked}, \"answer\": \"CAT WON TON\"}").size == 1
+}
+
+test "a clue for both answers from a square may give `number` as well as `numbers`" {
+  clue = `{"number": 1, "numbers": [1, 1], "clue": "a"}`
+  expect faults_with("\{\"Across\": [{clue}, [3, \"b\"]], \"Down\": [[2, \"c\"]]}") == []
+}
