@@ -278,3 +278,28 @@ test "a linked clue keeps every number that it names, and gains none" (
 
   expect Set.of(clue.continued) == expected
 }
+
+type Field = number | numbers | continued
+data Part { number: Small, direction: Direction, named_in: List<Field> }
+
+test "a linked clue has its parts in order, if one field names them all and others name some" (
+  first: Small,
+  parts: List<Part>,
+  complete: Field,
+) {
+  [joined, listed, continued] = Field.all.map(field => {
+    parts.filter(part => field == complete or part.named_in.has(field))
+  }) else panic("there are three fields")
+
+  links = continued.map(part => (part.number, some(part.direction)))
+  clue = reading_of("""
+    "puzzle": [], "clues": \{"Across": [\{
+      "number": "{first}{joined.map(part => "/{part.number}").join("")}",
+      "numbers": {[first] + listed.map(part => part.number)}, "continued": {links_text(links)}}]}
+    """).crossword.clues[0]
+  expect clue.entry.number == first
+  expect clue.continued.map(link => link.number) == parts.map(part => Int(part.number))
+  for part in continued {
+    expect clue.continued.has(Link { number: part.number, direction: part.direction })
+  }
+}
