@@ -21,6 +21,7 @@
 - Clues are matched with the numbers that the grid implies, and not with the file's. A clue with no answer is reported at the square that should have its number, or else the one that does, and always with its place in its list.
 - An answer has exactly one clue of its own, or none if another clue continues in it. A clue needs a text or an image.
 - A further number with no direction, as in "1/5", runs the clue's own way if there's such an answer, and otherwise the other way. "1/1" is both answers from square 1, and a fault if only one begins there.
+- A linked clue may name its parts in `number`, `numbers` and `continued` at once. It begins where `number` does, and the rest are in the order of the last of those that names them all. A number that one field repeats is two parts.
 - A reference with no direction may be to either answer with its number.
 - A clue's `answer` is compared without case, spaces, punctuation or accents. A given value is compared without case.
 - An enumeration may count either squares or letters, where a square holds several.

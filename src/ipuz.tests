@@ -272,8 +272,10 @@ test "a linked clue keeps every number that it names, and gains none" (
   // `numbers` may repeat the first number, and `continued` may say which way any other runs.
   links = continued.map(link => Link { number: link.0, direction: link.1 })
   var expected = Set.of(links)
-  for number in joined + listed.filter(number => number != first) {
-    if not links.any(link => link.number == number) { expected.add(Link { number }) }
+  for number in joined + listed {
+    in_list = listed.count(other => other == number) - if number == first { 1 } else { 0 }
+    times = max(joined.count(other => other == number), in_list)
+    if times > links.count(link => link.number == number) { expected.add(Link { number }) }
   }
 
   expect Set.of(clue.continued) == expected

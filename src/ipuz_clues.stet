@@ -42,17 +42,10 @@ fn Reader.read_clue(edit self, node: Node, direction: Direction, place: Str) -> 
     return none
   }
 
-  // A file may name a further answer twice: by its number alone, and again with its direction.
-  var continued = @read_links(node.at("continued"), place)
-  named = Set.of(continued.map(link => link.number))
-  for further in numbers[1..] {
-    if not named.has(further) { continued.push(Link { number: further }) }
-  }
-
   Clue {
     place,
-    entry: Entry { number: first, direction },
-    continued,
+    entry: Entry { number: first.number, direction },
+    continued: merged(numbers[1..], @read_links(node.at("continued"), place)),
     references: @read_links(node.at("references"), place),
     is_blank: is_blank(text) and is_blank(node.at("image")),
     answer: @read_optional_text(node.at("answer"), "an answer in {place}"),
@@ -67,36 +60,59 @@ const number_separators = ascii_set("/,& ")
 
 // A clue's numbers are in `number`, as 1 or "1/5", or in the list `numbers`, or in both. Returns
 // none if one can't be read.
-fn Reader.read_numbers(edit self, number: Node, list: Node, place: Str) -> List<Int>? {
-  var numbers = List<Int>()
+fn Reader.read_numbers(edit self, number: Node, list: Node, place: Str) -> List<Link>? {
+  var joined = List<Link>(), listed = List<Link>()
   if number.has_value() {
-    numbers = split_numbers(number) else {
+    joined = split_numbers(number) else {
       @cannot_read(none, "a number in {place}", number)
       return none
     }
   }
 
-  named = Set.of(numbers)
   for item in @read_list(list, place) {
-    listed = whole_number(item) else {
+    whole = whole_number(item) else {
       @cannot_read(none, "a number in {place}", item)
       return none
     }
 
-    if not named.has(listed) { numbers.push(listed) }
+    listed.push(Link { number: whole })
   }
 
-  numbers
+  // The clue begins where `number` does, and the list may or may not repeat that.
+  first = joined.first() else return listed
+  if listed.find(first) is some(index) { listed.remove(index) }
+  [first] + merged(joined[1..], listed)
 }
 
-fn split_numbers(node: Node) -> List<Int>? {
+fn split_numbers(node: Node) -> List<Link>? {
   text = try scalar(node)
-  var numbers = List<Int>()
+  var links = List<Link>()
   for digits in text.split_in(number_separators) {
-    if not digits.is_empty() { numbers.push(try digits.parse_digits(10)) }
+    if not digits.is_empty() { links.push(Link { number: try digits.parse_digits(10) }) }
   }
 
-  numbers
+  links
+}
+
+// Joins two accounts of a clue's further answers, either of which may leave some out. They're in
+// the order of `earlier`, unless `later` has them all, and any directions come from `later`.
+fn merged(earlier: [Link], later: [Link]) -> List<Link> {
+  var links = by_occurrence(earlier)
+  added = by_occurrence(later)
+  if links.all((key, _) => added.has(key)) { return copy later }
+  for key, link in added { links[key] = link }
+  links.values()
+}
+
+// The key is a link's number, and how many times that has come before.
+fn by_occurrence(links: [Link]) -> Map<(Int, Int), Link> {
+  var counts = Map<Int, Int>(), keyed = Map<(Int, Int), Link>()
+  for link in links {
+    keyed[(link.number, counts.get(link.number) else 0)] = link
+    counts.increment(link.number)
+  }
+
+  keyed
 }
 
 fn whole_number(node: Node) -> Int? { (try scalar(node)).parse_digits(10) }
