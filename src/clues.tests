@@ -245,7 +245,7 @@ test "an enumeration in words, or too large to read, is named as not checked" {
   expect checked.unchecked == ["the enumeration in clue 1 in the Across list"]
 }
 
-fn is_spelled_by(squares: [Str], answer: Str) -> Bool {
+fn is_spelled_by(squares: List<Text>, answer: Str) -> Bool {
   faults_in(file_of(squares.size, 1, """
     "puzzle": [[1{", 0".repeat(squares.size - 1)}]], "solution": [[{squares.join(", ")}]],
     "clues": \{"Across": [\{"number": 1, "clue": "a", "answer": "{answer}"}]}
@@ -256,6 +256,31 @@ fn is_spelled_by(squares: [Str], answer: Str) -> Bool {
 test "an answer takes one value from each square" {
   expect is_spelled_by([`["A", "AB"]`, `["BC", "C"]`, `"D"`], "abcd")
   expect not is_spelled_by([`"A"`, `"B"`], each("A", "ABC", "BA", "-"))
+}
+
+fn squares_of(letters: Str) -> List<Text> { letters.split(' ').map(letter => "\"{letter}\"") }
+
+test "a vowel sign or a voicing mark isn't an accent, so it has to match" {
+  (right, wrong, answer) =
+    each(("कु ल", "क ल", "कुल"), ("ก \u{0e34} น", "ก น", "กิน"), ("ガ キ", "カ キ", "ガキ"))
+  expect is_spelled_by(squares_of(right), answer)
+  expect not is_spelled_by(squares_of(wrong), answer)
+}
+
+test "an answer may have accents that the grid leaves out, and characters that don't show" {
+  (letters, answer) = each(
+    ("L O D Z", "Łódź"),
+    ("I L I K", "ılık"),
+    ("C A F E", "cafe\u{301}"),
+    ("Α Ρ Χ Η", "ἀρχή"),
+    ("М О И", "мой"),
+    ("ש ל ו ם", "שָׁלוֹם"),
+    ("ك ت ب", "كَتَبَ"),
+    ("ガ キ", "カ\u{3099}キ"),
+    ("I ❤", "I ❤\u{fe0f}"),
+    ("S E A", "s\u{ad}e\u{200c}a\u{200b}"),
+  )
+  expect is_spelled_by(squares_of(letters), answer)
 }
 
 test "a wrong answer is shown beside each of its parts" {
