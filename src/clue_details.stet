@@ -1,8 +1,10 @@
 // Compares what a clue says of its answer, by `answer`, `enumeration` and `cells`, with the grid.
+import text_search
 import unicode
 import ./crossword { Clue, Crossword, Entry }
 import ./faults { quoted }
 import ./grid { Answer }
+import ./visible
 
 // What the solution grid has along one answer.
 data Spelling {
@@ -135,11 +137,10 @@ fn ends_after(choices: [Text], wanted: [u8], ends: Set<Int>) -> Set<Int> {
 // A grid drops an answer's case, spaces and punctuation, and usually its accents.
 fn letters_of(text: Str) -> Text {
   var letters = ""
-  for c in unicode.nfd(unicode.fold_full(text)).chars {
-    category = unicode.category(c).label
-    if not c.is_space() and not category.starts_with("P") and category != "Mn" {
-      letters.push_char(c)
-    }
+  for c in unicode.nfd(text_search.fold(unicode.fold_full(text))).chars {
+    is_accent = c is '\u{300}'..='\u{36f}'  // Folding leaves a few, as on й and ἀ.
+    is_punctuation = unicode.category(c).label.starts_with("P")
+    if not (is_accent or is_punctuation or visible.shows_nothing(c)) { letters.push_char(c) }
   }
 
   letters

@@ -3,11 +3,11 @@
 part ipuz_clues, ipuz_solution, ipuz_styles
 
 import json { Node }
-import unicode
 import ./crossword { Cell, Clue, Crossword, Entry, Enumeration, Link, Solution }
 import ./faults { Fault, excerpt, quoted }
 import ./grid { Direction, Position, Sides }
 import ./style { Style }
+import ./visible { is_invisible }
 
 const version_2 = "http://ipuz.org/v2"
 const crossword_kind = "http://ipuz.org/crossword"
@@ -136,13 +136,6 @@ fn read_rows<T>(grid: Node, read_square: fn(Node, Position) -> T) -> List<List<T
 }
 
 fn Reader.is_empty_mark(self, text: Str) -> Bool { text == @empty or is_invisible(text) }
-
-// Text that's pasted or converted may hold a zero-width space, or a NUL, and nothing else.
-fn is_invisible(text: Str) -> Bool { unicode.trim_where(text, c => shows_nothing(c)).is_empty() }
-
-fn shows_nothing(c: Char) -> Bool {
-  c.is_space() or unicode.is_default_ignorable(c) or unicode.category(c) is :control | :format
-}
 
 fn Reader.cannot_read(edit self, at: Position?, what: Str, node: Node) {
   @faults.push(Fault { at, message: "can't read {excerpt(node.json())} as {what}" })

@@ -1,3 +1,4 @@
+import unicode
 import ./samples { file_of }
 
 fn reading_of(members: Str) -> Reading { read(file_of(1, 1, members)) }
