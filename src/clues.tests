@@ -239,18 +239,33 @@ test "an enumeration may count a rebus's squares or its letters" {
   expect rebus_with("5").faults.size == 1
 }
 
+fn is_enumerated_by(squares: List<Text>, enumeration: Str) -> Bool {
+  is_sound_row(squares, "\"enumeration\": \"{enumeration}\"")
+}
+
+test "an enumeration counts the letters of any alternative, and no spaces" {
+  expect is_enumerated_by([`"A"`, each(`["SH", "S"]`, `["S", "SH"]`)], "3")
+  expect is_enumerated_by([`"NEW YORK"`, `"E"`, `"R"`], "3,6")
+  expect not is_enumerated_by([`"NEW YORK"`, `"E"`, `"R"`], "3,7")
+}
+
 test "an enumeration in words, or too large to read, is named as not checked" {
   checked = rebus_with(each("7, 2 words", "2,99999999999999999999"))
   expect checked.faults == []
   expect checked.unchecked == ["the enumeration in clue 1 in the Across list"]
 }
 
-fn is_spelled_by(squares: List<Text>, answer: Str) -> Bool {
+// Whether a single answer with these squares passes, if its clue has this member.
+fn is_sound_row(squares: List<Text>, member: Str) -> Bool {
   faults_in(file_of(squares.size, 1, """
     "puzzle": [[1{", 0".repeat(squares.size - 1)}]], "solution": [[{squares.join(", ")}]],
-    "clues": \{"Across": [\{"number": 1, "clue": "a", "answer": "{answer}"}]}
+    "clues": \{"Across": [\{"number": 1, "clue": "a", {member}}]}
     """))
     .is_empty()
+}
+
+fn is_spelled_by(squares: List<Text>, answer: Str) -> Bool {
+  is_sound_row(squares, "\"answer\": \"{answer}\"")
 }
 
 test "an answer takes one value from each square" {
