@@ -314,3 +314,49 @@ test "a clue for both answers from a square may give `number` as well as `number
   clue = `{"number": 1, "numbers": [1, 1], "clue": "a"}`
   expect faults_with("\{\"Across\": [{clue}, [3, \"b\"]], \"Down\": [[2, \"c\"]]}") == []
 }
+
+table Fill  | written: Str | letters: Str {
+  a         | "A"          | "a"
+  b         | "B"          | "b"
+  accented  | "Á"          | "a"
+  pair      | "AB"         | "ab"
+  two_words | "B A-B"      | "bab"
+  hyphen    | "-"          | ""
+}
+
+// Every text that one value from each square spells.
+fn spellings_of(squares: [List<Fill>]) -> List<Text> {
+  var texts: List<Text> = [""]
+  for fills in squares {
+    texts = texts.flat_map(text => fills.map(fill => "{text}{fill.letters}"))
+  }
+
+  texts
+}
+
+// The squares make two answers of two, which share a clue with this member.
+fn passes_with(squares: [List<Fill>], member: Str) -> Bool {
+  lists = squares.map(fills => "[{fills.map(fill => "\"{fill.written}\"").join(", ")}]")
+  faults_in(file_of(5, 1, """
+    "puzzle": [[1, 0, "#", 2, 0]],
+    "solution": [[{lists[0]}, {lists[1]}, "#", {lists[2]}, {lists[3]}]],
+    "clues": \{"Across": [\{"number": "1/2", "clue": "a", {member}}]}
+    """))
+    .is_empty()
+}
+
+test "an answer or an enumeration passes just if some choice of values fits it" (
+  drawn: [(Fill, Fill?); 4],
+  guess: [Fill; 4],
+) {
+  squares: List<List<Fill>> = drawn.map(((fill, other)) => [fill, other else fill])
+  texts = spellings_of(squares)
+  for total in 0..=13 {
+    expect passes_with(squares, "\"enumeration\": {total}")
+      == (total == squares.size or texts.any(text => text.size == total))
+  }
+
+  for answer in texts + [guess.map(fill => fill.letters).join("")] {
+    expect passes_with(squares, "\"answer\": \"{answer}!\"") == texts.has(answer)
+  }
+}
