@@ -24,7 +24,7 @@
 - A linked clue may name its parts in `number`, `numbers` and `continued` at once. It begins where `number` does, and the rest are in the order of the last of those that names them all. A number that one field repeats is two parts.
 - A reference with no direction may be to either answer with its number.
 - A clue's `answer` is compared without case, spaces, punctuation or accents. A vowel sign, as in Hindi or Thai, and a Japanese voicing mark aren't accents. A given value is compared without case.
-- An enumeration may count either squares or letters, where a square holds several.
+- An enumeration may count either squares or letters, where a square holds several. The letters may be those of any choice of alternatives.
 - A clue's `cells` are a column and then a row. They count from 0 if most of the file's do, and otherwise from 1. A linked clue may list all of its squares, or just its first answer's.
 - A grid that doesn't match the dimensions is a fault, and is then checked as it's written. What's missing from a short row of the puzzle counts as a void.
 - A fault quotes at most 40 characters, and 400 bytes, of a value from the file.

@@ -9,8 +9,9 @@ import ./visible
 // What the solution grid has along one answer.
 data Spelling {
   choices: List<List<Text>>,  // The letters of each value that each square accepts.
-  text: Text,                 // Each square's first value.
-  letter_count: Int,
+  text: Text,  // Each square's first value.
+  fixed_count: Size,  // How many letters are in the squares whose values all have as many.
+  varying_counts: List<Set<Size>>,  // How many each of the other squares may have.
 }
 
 type Origin = Int where 0 <= it <= 1
@@ -59,7 +60,7 @@ pub fn Checker.problems(self, clue: Clue, parts: [Answer]) -> List<Text> {
   if clue.enumeration is some(enumeration) {
     total = enumeration.lengths.sum(length => i128(length))
     squares = square_count(parts)
-    if total != squares and total != parts.sum(part => i128(@spellings[part].letter_count)) {
+    if total != squares and not @can_count(parts, total) {
       found.push(
         "the clue for {clue.entry} is enumerated {quoted(enumeration.text)}, but has {squares} squares"
       )
@@ -93,14 +94,35 @@ fn Checker.are_cells_of(self, parts: [Answer], cells: [(Int, Int)]) -> Bool {
 }
 
 fn spelling_of(answer: Answer, crossword: Crossword) -> Spelling? {
-  var choices = List<List<Text>>(), text = ""
+  var choices = List<List<Text>>(), text = "", fixed = "", varying_counts = List<Set<Size>>()
   for at in answer.squares() {
     values = (try crossword.solution_at(at)).values(answer.direction)
-    text.add(try values.first())
+    first = try values.first()
+    text.add(first)
     choices.push(values.map(value => letters_of(value)))
+    counts = Set.of(values.map(value => letter_count(value)))
+    if counts.size == 1 { fixed.add(first) } else { varying_counts.push(counts) }
   }
 
-  Spelling { choices, text, letter_count: unicode.grapheme_count(text) }
+  Spelling { choices, text, fixed_count: letter_count(fixed), varying_counts }
+}
+
+// Whether some choice of one value from each square has this many letters.
+fn Checker.can_count(self, parts: [Answer], total: i128) -> Bool {
+  require parts.all(part => @spellings.has(part))
+
+  var left = Set.of([Size.of(total) else return false])
+  for part in parts {
+    left = left_after([@spellings[part].fixed_count], left)
+    for counts in @spellings[part].varying_counts { left = left_after(counts.keys(), left) }
+  }
+
+  left.has(0)
+}
+
+// How many letters may be left after taking away one of `counts`.
+fn left_after(counts: [Size], left: Set<Size>) -> Set<Size> {
+  Set.of(counts.flat_map(count => left.filter_map(letters => Size.of(letters - count))))
 }
 
 // Whether some choice of one value from each square spells the answer.
@@ -132,6 +154,11 @@ fn ends_after(choices: [Text], wanted: [u8], ends: Set<Int>) -> Set<Int> {
   }
 
   next
+}
+
+// A letter such as ß counts as one, though it's compared as two.
+fn letter_count(text: Str) -> Size {
+  unicode.graphemes(text).filter(grapheme => not letters_of(grapheme).is_empty()).size
 }
 
 // A grid drops an answer's case, spaces and punctuation, and usually its accents.
