@@ -63,3 +63,11 @@ check("a clue that repeats its number", 30000, 1, one_row(30000, [{"numbers": [1
 
 heading = "Across:a" + "\u0301" * 20000
 check("a heading of one huge letter", 2, 1, {**one_row(2, []), "clues": {heading: [[9, "a"]] * 5000}}, "5,001 faults:")
+
+# Square 1 begins a short answer, and square 2 a long one that the clue names 5,000 times.
+optional = {
+    "puzzle": [[1, 0, "#", 2] + [0] * 999],
+    "solution": [["A", "A", "#"] + [["-", "A"]] * 1000],
+    "clues": {"Across": [{"number": "1" + "/2" * 5000, "clue": "a", "answer": "A" * 10000 + "B"}]},
+}
+check("a clue that repeats an answer of optional letters", 1003, 1, optional, "1 fault:")
