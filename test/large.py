@@ -7,12 +7,12 @@ import subprocess
 import time
 
 
-def check(name, width, height, fields, first_line):
+def check(name, width, height, fields, first_line, seconds=60):
     head = {"version": "http://ipuz.org/v2", "kind": ["http://ipuz.org/crossword#1"]}
     source = json.dumps({**head, "dimensions": {"width": width, "height": height}, **fields})
     started = time.monotonic()
     run = subprocess.run(
-        [os.environ["PROGRAM"], "-"], input=source.encode(), capture_output=True, timeout=60
+        [os.environ["PROGRAM"], "-"], input=source.encode(), capture_output=True, timeout=seconds
     )
     print(f"{name}: {len(source)} bytes in, {len(run.stdout)} out, {time.monotonic() - started:.1f} s")
     assert run.returncode == (0 if first_line == "No faults." else 1), (name, run.stderr)
@@ -71,3 +71,22 @@ optional = {
     "clues": {"Across": [{"number": "1" + "/2" * 5000, "clue": "a", "answer": "A" * 10000 + "B"}]},
 }
 check("a clue that repeats an answer of optional letters", 1003, 1, optional, "1 fault:")
+
+# Whatever an answer's squares hold, and however often it's named, a wrong detail is found quickly.
+fills = {
+    "letters": ["A"] * 50000,
+    "hyphens": ["-"] * 50000,
+    "optional letters": [["-", "A"]] * 50000,
+    "one letter or two": [["A", "AA"]] * 50000,
+    "a few optional letters": [["-", "A"]] * 20 + ["-"] * 50000,
+    "many alternatives": [[f"A{n:06}" for n in range(200000)], "A"],
+}
+for fill, squares in fills.items():
+    grid = {"puzzle": [[1, 0, "#", 2] + [0] * (len(squares) - 1)], "solution": [["A", "A", "#"] + squares]}
+    for detail in [{"answer": "AAAB"}, {"enumeration": 10**12}]:
+        for naming, clues, first_line in [
+            ("many clues", [[1, "a"]] + [{"number": 2, "clue": "a", **detail}] * 50000, "50,001 faults:"),
+            ("many parts", [{"number": "1" + "/2" * 50000, "clue": "a", **detail}], "1 fault:"),
+        ]:
+            fields = {**grid, "clues": {"Across": clues}}
+            check(f"{fill}, {naming}, {detail}", len(squares) + 3, 1, fields, first_line, seconds=20)
