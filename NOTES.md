@@ -5,6 +5,7 @@
 - **Is "0" in the solution a digit or an empty square?** ipuz's default mark for an empty square is 0, and files write it both as 0 and as "0". Here both are empty, so that a missing solution is never passed. A puzzle that needs the digit has to set `empty` to something else.
 - **Is a square that belongs to no answer a fault?** The spec doesn't list it, so it isn't. It gets no number, and still needs a solution.
 - **Does rule 6 reach a value that has no place in the puzzle?** Here two don't show. A solution cell that lies outside the puzzle's rows isn't drawn, though the sizes are then a fault. And a solution's `value` is ignored in a direction for which the cell gives `Across` or `Down`.
+- **May an answer's length vary by more than 100 letters?** If its squares' alternatives allow that, a clue's `answer` or `enumeration` is a fault that says it can't be checked. With no limit, a file of 35 KB takes minutes. It could instead pass, and be named as not checked.
 
 ## Rules that must always hold
 1. No answer runs through a block, a void or a bar, whichever neighbor declares the bar, and none stops short of one or of the edge.

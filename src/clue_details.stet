@@ -6,12 +6,23 @@ import ./faults { quoted }
 import ./grid { Answer }
 import ./visible
 
+// The work of trying every choice of values grows with how far their lengths can differ. This is
+// the most, in letters, between the shortest and the longest spelling of a clue's answer.
+const max_leeway = 100
+
+// Any leeway that's over the limit counts as one over.
+type Leeway = Int where 0 <= it <= max_leeway + 1
+
+// The letters that one square may have, or that a run of squares with no alternatives has.
+data Choices { letters: Set<List<u8>>, sizes: Set<Size> }
+
 // What the solution grid has along one answer.
 data Spelling {
-  choices: List<List<Text>>,  // The letters of each value that each square accepts.
-  text: Text,  // Each square's first value.
-  fixed_count: Size,  // How many letters are in the squares whose values all have as many.
-  varying_counts: List<Set<Size>>,  // How many each of the other squares may have.
+  choices: List<Choices>,
+  text: Text,                       // Each square's first value.
+  fixed_count: Size,                // The letters in the squares whose values all have as many.
+  varying_counts: List<Set<Size>>,  // How many letters each of the other squares may have.
+  leeway: Leeway,
 }
 
 type Origin = Int where 0 <= it <= 1
@@ -49,6 +60,14 @@ pub fn Checker.problems(self, clue: Clue, parts: [Answer]) -> List<Text> {
 
   // A square with no solution has a fault of its own.
   if not parts.all(part => @spellings.has(part)) { return found }
+  if (clue.answer is not none or clue.enumeration is not none)
+      and parts.sum(part => i128(@spellings[part].leeway)) > max_leeway {
+    found.push(
+      "the clue for {clue.entry} can't be checked, since its answer's length varies by over {max_leeway} letters"
+    )
+    return found
+  }
+
   if clue.answer is some(answer) and not @can_spell(parts, answer) {
     spelled = parts.map(part => quoted(@spellings[part].text)).join(" and ")
     found.push(
@@ -94,18 +113,39 @@ fn Checker.are_cells_of(self, parts: [Answer], cells: [(Int, Int)]) -> Bool {
 }
 
 fn spelling_of(answer: Answer, crossword: Crossword) -> Spelling? {
-  var choices = List<List<Text>>(), text = "", fixed = "", varying_counts = List<Set<Size>>()
+  var choices = List<Choices>(), run = "", text = "", fixed = ""
+  var varying_counts = List<Set<Size>>(), leeway: Leeway = 0
   for at in answer.squares() {
     values = (try crossword.solution_at(at)).values(answer.direction)
     first = try values.first()
     text.add(first)
-    choices.push(values.map(value => letters_of(value)))
-    counts = Set.of(values.map(value => letter_count(value)))
-    if counts.size == 1 { fixed.add(first) } else { varying_counts.push(counts) }
+
+    letters = values.map(value => letters_of(value))
+    if letters.all(other => other == letters[0]) {
+      run.add(letters[0])
+    } else {
+      choices += [choices_of([replace(edit run, "")]), choices_of(letters)]
+    }
+
+    counts = values.map(value => letter_count(value))
+    if spread(counts) == 0 { fixed.add(first) } else { varying_counts.push(Set.of(counts)) }
+
+    widest = max(spread(counts), spread(letters.map(other => other.char_count())))
+    leeway = (leeway + widest).clamp(0, max_leeway + 1)
   }
 
-  Spelling { choices, text, fixed_count: letter_count(fixed), varying_counts }
+  choices.push(choices_of([run]))
+  Spelling { choices, text, fixed_count: letter_count(fixed), varying_counts, leeway }
 }
+
+fn choices_of(letters: [Text]) -> Choices {
+  Choices {
+    letters: Set.of(letters.map(text => copy text.bytes)),
+    sizes: Set.of(letters.map(text => text.size)),
+  }
+}
+
+fn spread(counts: [Size]) -> Int { (counts.max() else 0) - (counts.min() else 0) }
 
 // Whether some choice of one value from each square has this many letters.
 fn Checker.can_count(self, parts: [Answer], total: i128) -> Bool {
@@ -142,14 +182,16 @@ fn Checker.can_spell(self, parts: [Answer], answer: Str) -> Bool {
 }
 
 // How much of `wanted` can be spelled after one more square, given how much could be before it.
-fn ends_after(choices: [Text], wanted: [u8], ends: Set<Int>) -> Set<Int> {
+fn ends_after(choices: Choices, wanted: [u8], ends: Set<Int>) -> Set<Int> {
   require ends.all(end => 0 <= end <= wanted.size)
   claim result.all(end => 0 <= end <= wanted.size)
 
   var next = Set<Int>()
-  for letters in choices {
+  for size in choices.sizes {
     for end in ends {
-      if wanted[end..].starts_with(letters) { next.add(end + letters.size) }
+      if size <= wanted.size - end and choices.letters.has(wanted[end..end + size]) {
+        next.add(end + size)
+      }
     }
   }
 

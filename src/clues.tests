@@ -240,7 +240,7 @@ test "an enumeration may count a rebus's squares or its letters" {
 }
 
 fn is_enumerated_by(squares: List<Text>, enumeration: Str) -> Bool {
-  is_sound_row(squares, "\"enumeration\": \"{enumeration}\"")
+  faults_in_row(squares, "\"enumeration\": \"{enumeration}\"").is_empty()
 }
 
 test "an enumeration counts the letters of any alternative, and no spaces" {
@@ -255,17 +255,16 @@ test "an enumeration in words, or too large to read, is named as not checked" {
   expect checked.unchecked == ["the enumeration in clue 1 in the Across list"]
 }
 
-// Whether a single answer with these squares passes, if its clue has this member.
-fn is_sound_row(squares: List<Text>, member: Str) -> Bool {
+// The faults of a single answer with these squares, whose clue has this member.
+fn faults_in_row(squares: List<Text>, member: Str) -> List<Text> {
   faults_in(file_of(squares.size, 1, """
     "puzzle": [[1{", 0".repeat(squares.size - 1)}]], "solution": [[{squares.join(", ")}]],
     "clues": \{"Across": [\{"number": 1, "clue": "a", {member}}]}
     """))
-    .is_empty()
 }
 
 fn is_spelled_by(squares: List<Text>, answer: Str) -> Bool {
-  is_sound_row(squares, "\"answer\": \"{answer}\"")
+  faults_in_row(squares, "\"answer\": \"{answer}\"").is_empty()
 }
 
 test "an answer takes one value from each square" {
@@ -359,4 +358,17 @@ test "an answer or an enumeration passes just if some choice of values fits it" 
   for answer in texts + [guess.map(fill => fill.letters).join("")] {
     expect passes_with(squares, "\"answer\": \"{answer}!\"") == texts.has(answer)
   }
+}
+
+test "an answer is only checked if its length varies by at most 100 letters" {
+  squares = List.filled(100, `["A", "AA"]`).map(square => copy square)
+  expect is_spelled_by(squares, "A".repeat(each(100, 150, 200)))
+  expect is_enumerated_by(squares, each("101", "200"))
+
+  too_many = squares + [`["A", "AA"]`]
+  expect faults_in_row(too_many, `"hints": []`) == []
+  expect faults_in_row(too_many, each("\"answer\": \"{"A".repeat(101)}\"", `"enumeration": 101`))
+    == [
+      "row 1, column 1: the clue for 1 Across can't be checked, since its answer's length varies by over 100 letters",
+    ]
 }
