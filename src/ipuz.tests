@@ -59,6 +59,12 @@ test "the JSON may have a wrapper or a byte-order mark" {
     == read(tiny)
 }
 
+test "a dimension may be written as a string" {
+  expect read(tiny.replace(`"width": 1`, `"width": "1"`)) == read(tiny)
+  expect refusal_of(tiny.replace(`"width": 1`, each(`"width": "0"`, `"width": "one"`)))
+    == `"dimensions.width": must be a whole number, 1 or more`
+}
+
 test "any variety of crossword is read" {
   kind = each("crossword", "crossword#2", "crossword/crypticcrossword#1")
   expect refusal_of(tiny.replace("crossword#1", kind)) == "not refused"
