@@ -65,6 +65,27 @@ test "a dimension may be written as a string" {
     == `"dimensions.width": must be a whole number, 1 or more`
 }
 
+test "every number that's read means the same in a string" {
+  pieces = file_of(1, 1, """
+    "block": ~, "puzzle": [[~, \{"cell": ~, "value": ~}]],
+    "solution": [[~, [~], \{"value": ~, "Across": ~}]],
+    "clues": \{"Down": [[~, ~], \{"number": ~, "numbers": [~], "answer": ~, "enumeration": ~,
+      "cells": [[~, ~]], "continued": [\{"number": ~}], "references": [\{"number": ~}]}]}
+    """)
+    .replace(`": 1`, `": ~`)
+    .split('~')
+    .map(piece => copy piece)
+  quoted_at = each(1..pieces.size)
+  var plain = copy pieces[0], with_string = copy pieces[0]
+  for index in 1..pieces.size {
+    plain.add("{index}{pieces[index]}")
+    with_string.add("{if index == quoted_at { "\"{index}\"" } else { "{index}" }}{pieces[index]}")
+  }
+
+  expect read(plain).faults == []
+  expect read(with_string) == read(plain)
+}
+
 test "any variety of crossword is read" {
   kind = each("crossword", "crossword#2", "crossword/crypticcrossword#1")
   expect refusal_of(tiny.replace("crossword#1", kind)) == "not refused"
