@@ -58,8 +58,8 @@ fn without_wrapper(source: [u8]) -> List<u8> {
 
 fn read_document(root: Node) -> Reading {
   require_crossword(root)
-  width = root.at("dimensions").at("width").int(min: 1)
-  height = root.at("dimensions").at("height").int(min: 1)
+  width = read_dimension(root.at("dimensions").at("width"))
+  height = read_dimension(root.at("dimensions").at("height"))
 
   var reader = Reader {
     block: read_mark(root.at("block"), "#"),
@@ -106,6 +106,10 @@ fn require_crossword(root: Node) {
 fn is_crossword(kind: Str) -> Bool {
   rest = kind.strip_prefix(crossword_kind) else return false
   rest.is_empty() or rest.starts_with("#") or rest.starts_with("/")
+}
+
+fn read_dimension(node: Node) -> Int {
+  if whole_number(node) is some(size) and size >= 1 { size } else { node.int(min: 1) }
 }
 
 fn read_mark(node: Node, standard: Str) -> Text {
