@@ -99,3 +99,21 @@ test "a value on a block or a void is listed below" {
     * row 1, column 2: solution "Z"
     """
 }
+
+test "a value that both directions override is listed below" {
+  members = `"puzzle": [[0]], "solution": [[{"value": "Z", "Across": "B", "Down": "C"}]]`
+  expect picture_of(members).ends_with(`* row 1, column 1: overridden value "Z"`)
+}
+
+test "a solution that lies outside the puzzle is listed below, with its style" {
+  style = `{"shapebg": "circle", "color": "FF0000", "barred": "LT"}`
+  members = "\"puzzle\": [[\"#\"]], \"solution\": [[\"#\", \{\"value\": \"Z\", \"style\": {style}}], [\"#\"]]"
+  expect picture_of(members) == """
+        1
+      ┌───┐
+      │███│
+    1 │███│
+      └───┘
+    * row 1, column 2 (outside the puzzle): solution "Z", circled, shaded, barred "TL", color "FF0000"
+    """
+}
