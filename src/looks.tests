@@ -225,3 +225,46 @@ test "a square that sets its column's width shows all of itself" {
 
   expect_shown(each(Lead.all), [[look, plain, plain]])
 }
+
+// Which members a solution's object has. Each gets a text that's nowhere else in the file.
+data Members { has_value: Bool, has_across: Bool, has_down: Bool, has_style: Bool }
+
+type Few<T> = List<T> where it.size <= 3
+
+test "all that a solution's cell holds is printed, whatever shapes the two grids have" (
+  puzzle: Few<Few<model.Kind>>,
+  solution: Few<Few<Members>>,
+) {
+  var texts = List<Text>(), rows = List<Text>()
+  for row, cells in solution {
+    var objects = List<Text>()
+    for column, cell in cells {
+      var members = List<Text>()
+      for (name, is_there) in [
+        ("value", cell.has_value),
+        ("Across", cell.has_across),
+        ("Down", cell.has_down),
+        ("style", cell.has_style),
+      ] {
+        if not is_there { continue }
+        text = "{name}{row}{column}"
+        texts.push(text)
+        value = if name == "style" { "\{\"label\": \"{text}\"}" } else { "\"{text}\"" }
+        members.push("\"{name}\": {value}")
+      }
+
+      objects.push("\{{members.join(", ")}}")
+    }
+
+    rows.push("[{objects.join(", ")}]")
+  }
+
+  cells = puzzle.map(row => "[{row.map(kind => Look { ..plain, kind }.puzzle_cell()).join(", ")}]")
+  printed = picture_with("[{cells.join(", ")}]", "[{rows.join(", ")}]")
+  for text in texts { expect printed.contains(text) }
+}
+
+fn picture_with(puzzle: Str, solution: Str) -> Text {
+  crossword = ipuz.read(file_of(1, 1, "\"puzzle\": {puzzle}, \"solution\": {solution}")).crossword
+  picture.lines(crossword, crossword.grid(), Set()).join("\n")
+}
