@@ -4,7 +4,6 @@
 - **Does a bar that only the solution grid declares split an answer?** Here it does, since a cell keeps its style in either grid.
 - **Is "0" in the solution a digit or an empty square?** ipuz's default mark for an empty square is 0, and files write it both as 0 and as "0". Here both are empty, so that a missing solution is never passed. A puzzle that needs the digit has to set `empty` to something else.
 - **Is a square that belongs to no answer a fault?** The spec doesn't list it, so it isn't. It gets no number, and still needs a solution.
-- **Does rule 6 reach a value that has no place in the puzzle?** Here two don't show. A solution cell that lies outside the puzzle's rows isn't drawn, though the sizes are then a fault. And a solution's `value` is ignored in a direction for which the cell gives `Across` or `Down`.
 - **May an answer's length vary by more than 100 letters?** If its squares' alternatives allow that, a clue's `answer` or `enumeration` is a fault that says it can't be checked. With no limit, a file of 35 KB takes minutes. It could instead pass, and be named as not checked.
 
 ## Rules that must always hold
@@ -32,4 +31,5 @@
 - A cell that can't be read is a fault, and counts as playable and empty. A style that isn't defined, or bars other than T, R, B and L, are faults and have no effect.
 - A file with a repeated key in an object, or with the same mark for `block` and `empty`, is refused.
 - In the drawing, A/B shows alternatives and A→B↓ a value for each direction. A value of over 8 columns is cut short, and listed in full below. So is a value on a block or a void, which isn't drawn. Control characters are replaced.
+- A solution's `value` serves each direction for which the cell has no `Across` or `Down`. If it has both, the value is only listed below the drawing. So are the value and style of a solution that lies outside the puzzle's rows.
 - A column is widened if a square's number and value would hide its shading.

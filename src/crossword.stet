@@ -15,6 +15,7 @@ pub data Solution {
   kind: Kind,
   across: List<Text> = [],
   down: List<Text> = [],
+  overridden: List<Text> = [],  // Its general values, if both directions have their own.
   style: Style = Style {},
 }
 

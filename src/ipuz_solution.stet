@@ -4,8 +4,10 @@ part of ipuz
 fn Reader.read_solution(edit self, node: Node, at: Position) -> Solution {
   if node.value() is not :object(_) { return @read_plain_solution(node, at) }
   var solution = @read_plain_solution(node.at("value"), at)
-  if node.at("Across").has_value() { solution.across = @read_values(node.at("Across"), at) }
-  if node.at("Down").has_value() { solution.down = @read_values(node.at("Down"), at) }
+  (across, down) = (node.at("Across"), node.at("Down"))
+  if across.has_value() and down.has_value() { solution.overridden = solution.across }
+  if across.has_value() { solution.across = @read_values(across, at) }
+  if down.has_value() { solution.down = @read_values(down, at) }
   solution.style = @read_style(node.at("style"), at)
   solution
 }

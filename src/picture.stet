@@ -35,7 +35,7 @@ pub fn lines(crossword: Crossword, grid: Grid, faulty: Set<Position>) -> List<Te
   var result = drawing.draw(grid, faces)
   legend = Mark.all.filter(mark => picture.used.has(mark)).map(mark => mark.legend)
   if not legend.is_empty() { result.push(legend.join("   ")) }
-  for detail in picture.details { result.push("* {detail}") }
+  for detail in picture.details + outside_puzzle(crossword) { result.push("* {detail}") }
   for name, style in crossword.named_styles {
     if not style.details.is_empty() {
       result.push("* style {json.quote(name)}: {style.details.join(", ")}")
@@ -70,6 +70,8 @@ fn Picture.face(
     @used.add(:unsolved)
   }
 
+  if crossword.solution_at(at) is some(solution) { details += overridden_details(solution) }
+
   if style.is_circled {
     face.center = "({unicode.pad_end(face.center, 1)})"
     @used.add(:circled)
@@ -96,6 +98,30 @@ fn Picture.face(
   }
 
   face
+}
+
+// A solution grid that's larger than the puzzle has cells with no square to be drawn in.
+fn outside_puzzle(crossword: Crossword) -> List<Text> {
+  var listed = List<Text>()
+  rows = crossword.solution else return listed
+  for row, solutions in rows {
+    for column, solution in solutions {
+      at = Position { row, column }
+      if crossword.has_cell(at) { continue }
+      var details = List<Text>()
+      if value_text(solution) is some(value) { details.push("solution {json.quote(value)}") }
+      details += overridden_details(solution) + solution.style.in_words()
+      if not details.is_empty() {
+        listed.push("{at} (outside the puzzle): {details.join(", ")}")
+      }
+    }
+  }
+
+  listed
+}
+
+fn overridden_details(solution: Solution) -> List<Text> {
+  solution.overridden.map(value => "overridden value {json.quote(value)}")
 }
 
 // Such as A, or A/B for alternatives, or A→B↓ if the two directions differ.

@@ -23,3 +23,14 @@ pub fn Style.combined_with(self, other: Style) -> Style {
     details: Set.of(@details + other.details).keys(),
   }
 }
+
+// All of a style, for a cell that can't be drawn.
+pub fn Style.in_words(self) -> List<Text> {
+  var words = List<Text>()
+  if @is_circled { words.push("circled") }
+  if @is_shaded { words.push("shaded") }
+  sides = [("T", @bars.top), ("R", @bars.right), ("B", @bars.bottom), ("L", @bars.left)]
+  barred = sides.filter(side => side.1).map(side => side.0).join("")
+  if not barred.is_empty() { words.push("barred \"{barred}\"") }
+  words + @details
+}
