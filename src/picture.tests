@@ -117,3 +117,14 @@ test "a solution that lies outside the puzzle is listed below, with its style" {
     * row 1, column 2 (outside the puzzle): solution "Z", circled, shaded, barred "TL", color "FF0000"
     """
 }
+
+test "a value that looks like a circle, alternatives or no solution is listed below" {
+  members = `"puzzle": [[0, 0, 0, 0]], "solution": [["(A)", "A/B", "?", ["A/B", "C"]]]`
+  expect picture_of(members).lines()[5..] == [
+    "* see below",
+    `* row 1, column 1: solution "(A)"`,
+    `* row 1, column 2: solution "A/B"`,
+    `* row 1, column 3: solution "?"`,
+    `* row 1, column 4: solution "A/B"/"C"`,
+  ]
+}
