@@ -268,3 +268,22 @@ fn picture_with(puzzle: Str, solution: Str) -> Text {
   crossword = ipuz.read(file_of(1, 1, "\"puzzle\": {puzzle}, \"solution\": {solution}")).crossword
   picture.lines(crossword, crossword.grid(), Set()).join("\n")
 }
+
+fn inside_of(picture_line: Str) -> Text { copy picture_line.split_text("│").list()[1].trim() }
+
+// This takes the marks from the drawing itself, so it covers any that are added later.
+test "a value that imitates how another square is drawn is listed in full" {
+  look = Look {
+    ..plain,
+    value: each(Value.missing, :letter, :either, :two_ways, :across, :down),
+    in_solution: Paint {
+      ..no_paint,
+      is_circled: each(false, true),
+      is_highlighted: each(false, true),
+    },
+  }
+
+  drawn = inside_of(picture_with("[[0]]", "[[{look.solution_cell()}]]").lines()[3])
+  imitation = picture_with("[[0]]", "[[\"{drawn}\"]]")
+  expect imitation.ends_with("solution \"{drawn}\"") == (look != plain)
+}
