@@ -30,6 +30,6 @@
 - A fault quotes at most 40 characters, and 400 bytes, of a value from the file.
 - A cell that can't be read is a fault, and counts as playable and empty. A style that isn't defined, or bars other than T, R, B and L, are faults and have no effect.
 - A file with a repeated key in an object, or with the same mark for `block` and `empty`, is refused.
-- In the drawing, A/B shows alternatives and A→B↓ a value for each direction. A value of over 8 columns is cut short, and listed in full below. So is a value on a block or a void, which isn't drawn. Control characters are replaced.
+- In the drawing, A/B shows alternatives and A→B↓ a value for each direction. A value of over 8 columns is cut short, and listed in full below. So is a value on a block or a void, which isn't drawn. One that has a space at either end, or one of the drawing's marks, such as "(A)" or "?", is drawn and also listed. Control characters are replaced.
 - A solution's `value` serves each direction for which the cell has no `Across` or `Down`. If it has both, the value is only listed below the drawing. So are the value and style of a solution that lies outside the puzzle's rows.
 - A column is widened if a square's number and value would hide its shading.

@@ -10,18 +10,18 @@ import ./samples { file_of }
 // what's listed below if the square doesn't show it all.
 table Value | members: Str                | drawn: Str | in_full: Str {
   missing   | `"value": 0`                | "?"        | ""
-  letter    | `"value": "A"`              | "A"        | "A"
-  three     | `"value": "ONE"`            | "ONE"      | "ONE"
-  eight     | `"value": "FOURTEEN"`       | "FOURTEEN" | "FOURTEEN"
-  nine      | `"value": "SEVENTEEN"`      | "SEVENTE…" | "SEVENTEEN"
-  wide      | `"value": "日本"`           | "日本"     | "日本"
-  too_wide  | `"value": "日本語の本"`     | "日本語…"  | "日本語の本"
-  accented  | `"value": "E\u0301"`        | "E\u{301}" | "E\u{301}"
-  control   | `"value": "A\u001b"`        | "A�"       | `A\u001b`
-  either    | `"value": ["A", "B"]`       | "A/B"      | "A/B"
-  two_ways  | `"value": "A", "Down": "B"` | "A→B↓"     | "A→B↓"
-  across    | `"Across": "A"`             | "A→"       | "A→"
-  down      | `"Down": "B"`               | "B↓"       | "B↓"
+  letter    | `"value": "A"`              | "A"        | `"A"`
+  three     | `"value": "ONE"`            | "ONE"      | `"ONE"`
+  eight     | `"value": "FOURTEEN"`       | "FOURTEEN" | `"FOURTEEN"`
+  nine      | `"value": "SEVENTEEN"`      | "SEVENTE…" | `"SEVENTEEN"`
+  wide      | `"value": "日本"`           | "日本"     | `"日本"`
+  too_wide  | `"value": "日本語の本"`     | "日本語…"  | `"日本語の本"`
+  accented  | `"value": "E\u0301"`        | "E\u{301}" | "\"E\u{301}\""
+  control   | `"value": "A\u001b"`        | "A�"       | `"A\u001b"`
+  either    | `"value": ["A", "B"]`       | "A/B"      | `"A"/"B"`
+  two_ways  | `"value": "A", "Down": "B"` | "A→B↓"     | `"A"→"B"↓`
+  across    | `"Across": "A"`             | "A→"       | `"A"→`
+  down      | `"Down": "B"`               | "B↓"       | `"B"↓`
 }
 
 data Paint { is_circled: Bool, is_highlighted: Bool, extra: Extra }
@@ -101,8 +101,8 @@ fn Look.center(self) -> Text {
 fn Look.notes(self) -> List<Text> {
   var notes = List<Text>()
   if @is_given { notes.push(`given "G"`) }
-  if @value != :missing and (not @is_white() or @value.drawn != @value.in_full) {
-    notes.push("solution \"{@value.in_full}\"")
+  if @value != :missing and (not @is_white() or @value.drawn != @value.in_full.replace(`"`, "")) {
+    notes.push("solution {@value.in_full}")
   }
 
   if @kind == :block and @is_shaded() { notes.push("shaded") }

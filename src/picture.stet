@@ -7,6 +7,10 @@ import ./drawing { Face }
 import ./grid { Grid, Position }
 
 const max_value_width = 8
+const no_solution = Solution { kind: :void }
+
+// What the drawing itself may put on a value's line.
+const special_chars: List<Char> = "()/→↓?░█│┃".char_list()
 
 table Mark | legend: Str {
   circled  | "( ) circled"
@@ -59,18 +63,20 @@ fn Picture.face(
   var face = Face {}, details = List<Text>()
   if cell.given is some(given) { details.push("given {json.quote(given)}") }
   if cell.kind == :block { face.fill = '█' }
-  if value_text(crossword.solution_at(at)) is some(value) {
-    if cell.kind == :playable {
-      face.center = unicode.truncate(printf.replace_control_chars(value), max_value_width)
-    }
-
-    if face.center != value { details.push("solution {json.quote(value)}") }
-  } else if cell.kind == :playable {
+  solution = crossword.solution_at(at) else no_solution
+  drawn = value_text(solution, value => copy value)
+  if cell.kind == :playable and drawn.is_empty() {
     face.center = "?"
     @used.add(:unsolved)
+  } else if cell.kind == :playable {
+    face.center = unicode.truncate(printf.replace_control_chars(drawn), max_value_width)
   }
 
-  if crossword.solution_at(at) is some(solution) { details += overridden_details(solution) }
+  if face.center != drawn or (solution.across + solution.down).any(value => is_misleading(value)) {
+    details += value_details(solution)
+  }
+
+  details += overridden_details(solution)
 
   if style.is_circled {
     face.center = "({unicode.pad_end(face.center, 1)})"
@@ -108,9 +114,7 @@ fn outside_puzzle(crossword: Crossword) -> List<Text> {
     for column, solution in solutions {
       at = Position { row, column }
       if crossword.has_cell(at) { continue }
-      var details = List<Text>()
-      if value_text(solution) is some(value) { details.push("solution {json.quote(value)}") }
-      details += overridden_details(solution) + solution.style.in_words()
+      details = value_details(solution) + overridden_details(solution) + solution.style.in_words()
       if not details.is_empty() {
         listed.push("{at} (outside the puzzle): {details.join(", ")}")
       }
@@ -120,17 +124,26 @@ fn outside_puzzle(crossword: Crossword) -> List<Text> {
   listed
 }
 
+// Whether a value could be taken for the drawing's own marks, or for its padding.
+fn is_misleading(value: Str) -> Bool {
+  unicode.trim(value) != value or value.char_list().any(c => special_chars.has(c))
+}
+
+fn value_details(solution: Solution) -> List<Text> {
+  text = value_text(solution, value => json.quote(value))
+  if text.is_empty() { [] } else { ["solution {text}"] }
+}
+
 fn overridden_details(solution: Solution) -> List<Text> {
   solution.overridden.map(value => "overridden value {json.quote(value)}")
 }
 
-// Such as A, or A/B for alternatives, or A→B↓ if the two directions differ.
-fn value_text(found: read Solution?) -> Text? {
-  solution = try found
-  if solution.across.is_empty() and solution.down.is_empty() { return none }
-  across = solution.across.join("/")
-  down = solution.down.join("/")
-  if across == down { return across }
+// Such as A, or A/B for alternatives, or A→B↓ if the two directions differ. It's empty if there's
+// no value.
+fn value_text(solution: Solution, write: fn(Str) -> Text) -> Text {
+  across = solution.across.map(value => write(value)).join("/")
+  down = solution.down.map(value => write(value)).join("/")
+  if solution.across == solution.down { return across }
   (if across.is_empty() { "" } else { "{across}→" })
     + (if down.is_empty() { "" } else { "{down}↓" })
 }

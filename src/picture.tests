@@ -95,7 +95,7 @@ test "a value on a block or a void is listed below" {
     1 │███│
       └───┘
     * see below
-    * row 1, column 1: solution "Q→"
+    * row 1, column 1: solution "Q"→
     * row 1, column 2: solution "Z"
     """
 }
@@ -119,12 +119,13 @@ test "a solution that lies outside the puzzle is listed below, with its style" {
 }
 
 test "a value that looks like a circle, alternatives or no solution is listed below" {
-  members = `"puzzle": [[0, 0, 0, 0]], "solution": [["(A)", "A/B", "?", ["A/B", "C"]]]`
+  members = `"puzzle": [[0, 0, 0, 0, 0]], "solution": [["(A)", "A/B", "?", ["A/B", "C"], "A "]]`
   expect picture_of(members).lines()[5..] == [
     "* see below",
     `* row 1, column 1: solution "(A)"`,
     `* row 1, column 2: solution "A/B"`,
     `* row 1, column 3: solution "?"`,
     `* row 1, column 4: solution "A/B"/"C"`,
+    `* row 1, column 5: solution "A "`,
   ]
 }
