@@ -1,13 +1,7 @@
 # Notes
 
 ## Open questions
-- **Does a bar that only the solution grid declares split an answer?** Here it does, since a cell keeps its style in either grid.
-- **Is "0" in the solution a digit or an empty square?** ipuz's default mark for an empty square is 0, and files write it both as 0 and as "0". Here both are empty, so that a missing solution is never passed. A puzzle that needs the digit has to set `empty` to something else.
-- **Is a square that belongs to no answer a fault?** The spec doesn't list it, so it isn't. It gets no number, and still needs a solution.
-- **May an answer's length vary by more than 100 letters?** If its squares' alternatives allow that, a clue's `answer` or `enumeration` is a fault that says it can't be checked. With no limit, a file of 35 KB takes minutes. It could instead pass, and be named as not checked.
 - **Is a placeholder a solution?** Any visible text but the exact marks is, so "?", "# " and 0.0 pass, and so does a clue of just "&nbsp;". They could be faults, but some puzzles do put "?" in a square.
-- **May a block or a void have a given `value`?** Here it's listed below the drawing and passes, as it may be decoration. A solution there is a fault, and this could be too.
-- **May a clue name the same answer twice,** as in "1/3/3"? Here it may, and the answer's letters then count twice. It could be a fault.
 
 ## Rules that must always hold
 1. No answer runs through a block, a void or a bar, whichever neighbor declares the bar, and none stops short of one or of the edge.
@@ -21,13 +15,19 @@
 ## Other rules
 - Rows and columns count from 1 at the top left. Faults with no square come first, and the rest follow in reading order.
 - A number and the same digits in a string mean the same. A text with nothing visible in it, such as spaces or control characters, is empty.
+- "0" in the solution is empty, as 0 is. A puzzle that needs the digit has to set `empty` to something else.
+- A bar that only the solution grid declares splits an answer.
+- A square that's in no answer is no fault. It gets no number, and still needs a solution.
+- A given value on a block or a void is listed below the drawing, and passes.
 - Clues are matched with the numbers that the grid implies, and not with the file's. A clue with no answer is reported at the square that should have its number, or else the one that does, and always with its place in its list.
 - An answer has exactly one clue of its own, or none if another clue continues in it. A clue needs a text or an image.
 - A further number with no direction, as in "1/5", runs the clue's own way if there's such an answer, and otherwise the other way. "1/1" is both answers from square 1, and a fault if only one begins there.
 - A linked clue may name its parts in `number`, `numbers` and `continued` at once. It begins where `number` does, and the rest are in the order of the last of those that names them all. A number that one field repeats is two parts.
+- A clue may name an answer twice, as NEW YORK NEW YORK needs. The answer's letters then count twice.
 - A reference with no direction may be to either answer with its number.
 - A clue's `answer` is compared without case, spaces, punctuation or accents. A vowel sign, as in Hindi or Thai, and a Japanese voicing mark aren't accents. A given value is compared without case, but by no language's own rules, so a Turkish ı isn't I.
 - An enumeration may count either squares or letters, where a square holds several. The letters may be those of any choice of alternatives.
+- If its squares' alternatives let an answer's length vary by over 100 letters, a clue's `answer` or `enumeration` is a fault that says it can't be checked.
 - A clue's `cells` are a column and then a row. They count from 0 if most of the file's do, and otherwise from 1. A linked clue may list all of its squares, or just its first answer's.
 - A grid that doesn't match the dimensions is a fault, and is then checked as it's written. What's missing from a short row of the puzzle counts as a void.
 - A fault quotes at most 40 characters, and 400 bytes, of a value from the file.

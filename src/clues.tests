@@ -372,3 +372,9 @@ test "an answer is only checked if its length varies by at most 100 letters" {
       "row 1, column 1: the clue for 1 Across can't be checked, since its answer's length varies by over 100 letters",
     ]
 }
+
+test "a clue may name an answer twice, and its letters then count twice" {
+  expect faults_with_details(`"numbers": [1, 3, 3], "answer": "CAT WON WON", "enumeration": 9`)
+    == []
+  expect faults_with_details(`"numbers": [1, 3, 3], "answer": "CAT WON"`).size == 1
+}

@@ -209,3 +209,12 @@ test "no text in a file reaches the terminal as a control character" (more: Text
   expect printed.char_list().all(c => c == '\n' or not c.is_unsafe_to_print())
   expect printed.lines().size == checked.faults.size + checked.picture.size + 4
 }
+
+test "a given value on a block or a void is listed, and passes" {
+  kind = each(`"#"`, "null")
+  checked = check(file_of(1, 1, """
+    "puzzle": [[\{"cell": {kind}, "value": "G"}]], "solution": [[{kind}]]
+    """))
+  expect checked.faults == []
+  expect checked.picture.last() == `* row 1, column 1: given "G"`
+}
