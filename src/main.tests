@@ -102,3 +102,67 @@ test "a reader that goes away ends the tool with 141" with scenarios {
     expect process.wait_for_exit(1m) == 141
   })
 }
+
+// Checks one Across answer with this solution. `more` is any further members of the file.
+fn run_row(width: Int, solution: Str, more: Str = "") -> CommandResult {
+  run_command("-", input: file_of(width, 1, """
+    "puzzle": [[1{", 0".repeat(width - 1)}]], "solution": [{solution}],
+    "clues": \{"Across": [[1, "Pet"]]}{more}
+    """))
+}
+
+test "a half-filled grid doesn't pass" with scenarios {
+  expected = """
+    2 faults:
+      row 1, column 2: has no solution
+      row 1, column 3: has no solution
+
+        1   2   3
+      ┌───┬───┬───┐
+      │1  │!  │!  │
+    1 │ C │ ? │ ? │
+      └───┴───┴───┘
+    ? no solution   ! fault
+    """
+  with_tool(() => {
+    expect run_row(3, `["C", "?", "?"]`) == CommandResult { exit_code: 1, stdout: "{expected}\n" }
+  })
+}
+
+test "a question mark is a value if the charset has it" with scenarios {
+  expected = """
+    No faults.
+
+    Not checked: "charset".
+
+        1   2   3
+      ┌───┬───┬───┐
+      │1  │*  │   │
+    1 │ C │ ? │ T │
+      └───┴───┴───┘
+    * see below
+    * row 1, column 2: solution "?"
+    """
+  with_tool(() => {
+    expect run_row(3, `["C", "?", "T"]`, `, "charset": "ACT?"`)
+      == CommandResult { stdout: "{expected}\n" }
+  })
+}
+
+test "no other placeholder is guessed at" with scenarios {
+  expected = """
+    No faults.
+
+        1   2   3   4   5
+      ┌───┬───┬───┬───┬───┐
+      │1  │   │*  │*  │   │
+    1 │ - │ . │?? │A? │0.0│
+      └───┴───┴───┴───┴───┘
+    * see below
+    * row 1, column 3: solution "??"
+    * row 1, column 4: solution "A?"
+    """
+  with_tool(() => {
+    expect run_row(5, `["-", ".", "??", "A?", "0.0"]`) == CommandResult { stdout: "{expected}\n" }
+  })
+}
