@@ -1,7 +1,7 @@
 # Notes
 
 ## Open questions
-- **Is a placeholder a solution?** Any visible text but the exact marks is, so "?", "# " and 0.0 pass, and so does a clue of just "&nbsp;". They could be faults, but some puzzles do put "?" in a square.
+- **Is a placeholder a solution?** "# " and 0.0 pass, and so does a clue of just "&nbsp;". The ticket makes them faults.
 
 ## Rules that must always hold
 1. No answer runs through a block, a void or a bar, whichever neighbor declares the bar, and none stops short of one or of the edge.
@@ -11,6 +11,7 @@
 5. A puzzle never passes with a playable square that has no solution, or with a block or a void that's in only one grid.
 6. A cell that's written as an object is checked like a plain one, and its value and style show in what's printed.
 7. No file crashes the command, or sends control characters to my terminal.
+8. A puzzle never passes with a playable square whose only solution is a mark, or a "?" that its `charset` doesn't have.
 
 ## Other rules
 - Rows and columns count from 1 at the top left. Faults with no square come first, and the rest follow in reading order.

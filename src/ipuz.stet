@@ -27,6 +27,7 @@ pub data Reading { crossword: Crossword, faults: List<Fault>, unchecked: List<Te
 type Reader {
   block: Text,
   empty: Text,
+  is_question_mark_declared: Bool,
   styles: Map<Text, Style> = Map(),
   faults: List<Fault> = [],
   unchecked: List<Text> = [],
@@ -64,6 +65,7 @@ fn read_document(root: Node) -> Reading {
   var reader = Reader {
     block: read_mark(root.at("block"), "#"),
     empty: read_mark(root.at("empty"), "0"),
+    is_question_mark_declared: root.at("charset").as_text() is some(charset) and charset.has('?'),
   }
 
   if reader.block == reader.empty {

@@ -26,7 +26,8 @@ fn Reader.read_values(edit self, node: Node, at: Position) -> List<Text> {
   var values = List<Text>()
   for choice in choices {
     if scalar(choice) is some(value) and value != @block {
-      if not @is_empty_mark(value) { values.push(value) }
+      is_placeholder = value == "?" and not @is_question_mark_declared
+      if not (@is_empty_mark(value) or is_placeholder) { values.push(value) }
     } else {
       @cannot_read(at, "a solution", choice)
     }

@@ -265,7 +265,8 @@ test "all that a solution's cell holds is printed, whatever shapes the two grids
 }
 
 fn picture_with(puzzle: Str, solution: Str) -> Text {
-  crossword = ipuz.read(file_of(1, 1, "\"puzzle\": {puzzle}, \"solution\": {solution}")).crossword
+  members = "\"charset\": \"?\", \"puzzle\": {puzzle}, \"solution\": {solution}"
+  crossword = ipuz.read(file_of(1, 1, members)).crossword
   picture.lines(crossword, crossword.grid(), Set()).join("\n")
 }
 

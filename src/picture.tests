@@ -119,7 +119,10 @@ test "a solution that lies outside the puzzle is listed below, with its style" {
 }
 
 test "a value that looks like a circle, alternatives or no solution is listed below" {
-  members = `"puzzle": [[0, 0, 0, 0, 0]], "solution": [["(A)", "A/B", "?", ["A/B", "C"], "A "]]`
+  members = """
+    "charset": "?", "puzzle": [[0, 0, 0, 0, 0]],
+    "solution": [["(A)", "A/B", "?", ["A/B", "C"], "A "]]
+    """
   expect picture_of(members).lines()[5..] == [
     "* see below",
     `* row 1, column 1: solution "(A)"`,
