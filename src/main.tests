@@ -166,3 +166,45 @@ test "no other placeholder is guessed at" with scenarios {
     expect run_row(5, `["-", ".", "??", "A?", "0.0"]`) == CommandResult { stdout: "{expected}\n" }
   })
 }
+
+test "a slightly miswritten mark isn't a letter" with scenarios {
+  expected = """
+    3 faults:
+      row 1, column 2: has no solution
+      row 1, column 3: has no solution
+      row 1, column 5: is playable in the puzzle, but a block in the solution
+
+        1   2   3   4   5
+      ┌───┬───┬───┬───┬───┐
+      │1  │!  │!  │   │!  │
+    1 │ C │ ? │ ? │ T │ ? │
+      └───┴───┴───┴───┴───┘
+    ? no solution   ! fault
+    """
+  with_tool(() => {
+    expect run_row(5, `["C", " 0", 0.0, "T", "# "]`)
+      == CommandResult { exit_code: 1, stdout: "{expected}\n" }
+  })
+}
+
+test "a question mark is empty in a list or an object, and with a space beside it" with scenarios {
+  solution = `[["C", "?"], {"value": " ?", "style": {"shapebg": "circle"}}, {"Across": "?"}]`
+  expected = """
+    2 faults:
+      row 1, column 2: has no solution
+      row 1, column 3: has no solution
+
+    Not checked: "charset".
+
+        1   2   3
+      ┌───┬───┬───┐
+      │1  │!  │!  │
+    1 │ C │(?)│ ? │
+      └───┴───┴───┘
+    ( ) circled   ? no solution   ! fault
+    """
+  with_tool(() => {
+    expect run_row(3, solution, `, "charset": "ACT"`)
+      == CommandResult { exit_code: 1, stdout: "{expected}\n" }
+  })
+}
