@@ -7,7 +7,7 @@ import ./crossword { Cell, Clue, Crossword, Entry, Enumeration, Link, Solution }
 import ./faults { Fault, excerpt, quoted }
 import ./grid { Direction, Position, Sides }
 import ./style { Style }
-import ./visible { is_invisible }
+import ./visible { is_invisible, trim_invisible }
 
 const version_2 = "http://ipuz.org/v2"
 const crossword_kind = "http://ipuz.org/crossword"

@@ -1,5 +1,8 @@
 // Writes what an unfinished file may hold in every place that it could go, and checks the verdict.
 import json
+import ./crossword { Cell, Solution }
+import ./grid { Kind, Position }
+import ./ipuz
 import ./report
 import ./samples { faults_in, file_of }
 
@@ -74,4 +77,93 @@ test "a question mark in the puzzle grid is a label or a given value" {
     `row 1, column 1: is labeled "?", but no answer begins here`,
     `row 1, column 1: is given as "?", but its solution is "A"`,
   ]
+}
+
+table Unseen  | character: Str {
+  space       | " "
+  line_break  | "\n"
+  nul         | "\u{0}"
+  no_break    | "\u{a0}"
+  zero_width  | "\u{200b}"
+  selector    | "\u{fe0f}"
+  ideographic | "\u{3000}"
+}
+
+fn padded(before: [Unseen], text: Str, after: [Unseen]) -> Text {
+  before.map(unseen => unseen.character).join("")
+    + text
+    + after.map(unseen => unseen.character).join("")
+}
+
+fn solution_of(members: Str, square: Str) -> Solution {
+  crossword = ipuz.read(file_with_square(members, square)).crossword
+  crossword.solution_at(Position { row: 0, column: 0 }) else panic("the file has this square")
+}
+
+test "a mark means the same with anything invisible at its ends" (
+  before: List<Unseen>,
+  after: List<Unseen>,
+) {
+  for (members, refused) in conventions {
+    for mark in (refused + "?").char_list() {
+      (exact, miswritten) = (json.quote("{mark}"), json.quote(padded(before, "{mark}", after)))
+      for place in places {
+        expect solution_of(members, place.replace("~", miswritten))
+          == solution_of(members, place.replace("~", exact))
+      }
+    }
+  }
+}
+
+test "any other value keeps what's at its ends" (before: List<Unseen>, after: List<Unseen>) {
+  for text in ["A", "-", "??", "? ?", "##", "00", "0.0"] {
+    value = padded(before, text, after)
+    expect solution_of("", json.quote(value)).across == [value]
+  }
+}
+
+test "a miswritten block among alternatives is a fault, as the exact mark is" {
+  mark = each(`"#"`, `"# "`)
+  expect faults_in(file_with_square("", "[\"A\", {mark}]"))
+    == ["row 1, column 1: can't read {mark} as a solution"]
+}
+
+test "a mark that has spaces of its own is still that mark" {
+  (block, empty) = each((`"# "`, `"#"`), (`"#"`, `"# "`), (`" "`, `""`), (`""`, `" "`))
+  members = "\"block\": {block}, \"empty\": {empty},"
+  expect solution_of(members, block) == Solution { kind: :block }
+  expect solution_of(members, empty) == Solution { kind: :playable }
+}
+
+// The numbers on a line are equal, and differ from all the others, though some only just.
+const equal_numbers: List<List<Text>> = [
+  ["0", "0.0", "-0", "-0.00", "0e5", "0E-99999999999999999999"],
+  ["1e-400", "0.1e-399"],
+  ["10", "10.0", "1e1", "1E+01", "100e-1"],
+  ["-10", "-1.0e1"],
+  ["10.00000000000000000001"],
+]
+
+test "a JSON number is a mark just if it equals the mark in value, and a text if it's the same" {
+  (name, other, kind) = each(("block", "empty", Kind.block), ("empty", "block", Kind.playable))
+  equals = equal_numbers[each(0..equal_numbers.size)]
+  mark = equals[each(0..equals.size)]
+  members = "\"{name}\": {each(copy mark, json.quote(mark))}, \"{other}\": \"*\","
+  for number in equal_numbers.join([]) {
+    as_value = Solution { kind: :playable, across: [number], down: [number] }
+    expect solution_of(members, number)
+      == if equals.has(number) { Solution { kind } } else { as_value }
+    expect solution_of(members, json.quote(number))
+      == if number == mark { Solution { kind } } else { as_value }
+  }
+}
+
+test "a zero gets the same report as an empty text, however it's written" {
+  expect reports_with("", each("0.0", "-0", "0e1")) == reports_with("", `""`)
+}
+
+test "a miswritten mark in the puzzle grid is a label or a given value" {
+  (written, text) = each((`"# "`, "# "), (`" 0"`, " 0"), ("0.0", "0.0"))
+  file = file_of(1, 1, "\"puzzle\": [[\{\"cell\": {written}, \"value\": {written}}]]")
+  expect ipuz.read(file).crossword.cells == [[Cell { kind: :playable, label: text, given: text }]]
 }
