@@ -1,7 +1,7 @@
 # Notes
 
 ## Open questions
-- **Is a placeholder a solution?** "# " and 0.0 pass, and so does a clue of just "&nbsp;". The ticket makes them faults.
+- **Is a placeholder a solution?** A clue of just "&nbsp;" passes. The ticket makes it a fault.
 
 ## Rules that must always hold
 1. No answer runs through a block, a void or a bar, whichever neighbor declares the bar, and none stops short of one or of the edge.
@@ -15,8 +15,9 @@
 
 ## Other rules
 - Rows and columns count from 1 at the top left. Faults with no square come first, and the rest follow in reading order.
-- A number and the same digits in a string mean the same. A text with nothing visible in it, such as spaces or control characters, is empty.
+- A number and the same digits in a string mean the same, except that only a number is compared with a mark by its value. A text with nothing visible in it, such as spaces or control characters, is empty.
 - "0" in the solution is empty, as 0 is. A puzzle that needs the digit has to set `empty` to something else.
+- A value that's exactly a mark is that mark, even if it's also a miswriting of the other. A mark that has spaces at its own ends has to be written exactly. Where the `charset` has "?", " ?" is the value "?", without its space.
 - A bar that only the solution grid declares splits an answer.
 - A square that's in no answer is no fault. It gets no number, and still needs a solution.
 - A given value on a block or a void is listed below the drawing, and passes.

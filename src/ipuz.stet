@@ -2,6 +2,7 @@
 // whose outline is wrong fails with a Refusal.
 part ipuz_clues, ipuz_solution, ipuz_styles
 
+import decimal { Unbounded }
 import json { Node }
 import ./crossword { Cell, Clue, Crossword, Entry, Enumeration, Link, Solution }
 import ./faults { Fault, excerpt, quoted }
@@ -27,6 +28,8 @@ pub data Reading { crossword: Crossword, faults: List<Fault>, unchecked: List<Te
 type Reader {
   block: Text,
   empty: Text,
+  block_number: Unbounded?,  // A mark's value as a number, if it is one.
+  empty_number: Unbounded?,
   is_question_mark_declared: Bool,
   styles: Map<Text, Style> = Map(),
   faults: List<Fault> = [],
@@ -62,9 +65,12 @@ fn read_document(root: Node) -> Reading {
   width = read_dimension(root.at("dimensions").at("width"))
   height = read_dimension(root.at("dimensions").at("height"))
 
+  (block, empty) = (read_mark(root.at("block"), "#"), read_mark(root.at("empty"), "0"))
   var reader = Reader {
-    block: read_mark(root.at("block"), "#"),
-    empty: read_mark(root.at("empty"), "0"),
+    block,
+    empty,
+    block_number: Unbounded.read(block),
+    empty_number: Unbounded.read(empty),
     is_question_mark_declared: root.at("charset").as_text() is some(charset) and charset.has('?'),
   }
 

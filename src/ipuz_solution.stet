@@ -29,23 +29,58 @@ fn Reader.read_solution(edit self, node: Node, at: Position) -> Solution {
 fn Reader.read_plain_solution(edit self, node: Node, at: Position) -> Solution {
   if node.value() is :missing { return Solution { kind: :playable } }
   if node.value() is :null { return Solution { kind: :void } }
-  if scalar(node) == @block { return Solution { kind: :block } }
-  values = @read_values(node, at)
+  values: List<Text> = match @meaning_of(node) {
+    :block => return Solution { kind: :block }
+    :empty => []
+    :value(value) => [value]
+    :not_scalar => @read_values(node, at)
+  }
+
   Solution { kind: :playable, across: values, down: values }
 }
 
 // Reads one value or a list of alternatives, and leaves out any that's empty.
 fn Reader.read_values(edit self, node: Node, at: Position) -> List<Text> {
+  claim every value in result { not is_placeholder(value, old self) }
+
   choices: List<Node> = if node.as_list() is some(items) { items.list() } else { [node] }
   var values = List<Text>()
   for choice in choices {
-    if scalar(choice) is some(value) and value != @block {
-      is_unfilled = value == "?" and not @is_question_mark_declared
-      if not (@is_empty_mark(value) or is_unfilled) { values.push(value) }
-    } else {
-      @cannot_read(at, "a solution", choice)
+    match @meaning_of(choice) {
+      :value(value) => values.push(value)
+      :empty => {}
+      :block | :not_scalar => @cannot_read(at, "a solution", choice)
     }
   }
 
   values
+}
+
+// What a string or a number stands for in the solution grid.
+type Meaning = block | empty | value(Str) | not_scalar
+
+fn Reader.meaning_of(self, node: Node) -> Meaning {
+  from node
+
+  match node.value() {
+    :text(text) => @meaning_of_text(text, none)
+    :number(text) => @meaning_of_text(text, Unbounded.read(text))
+    else => :not_scalar
+  }
+}
+
+// `number` is the text's value, if the file wrote it as a JSON number.
+fn Reader.meaning_of_text(self, text: Str, number: Unbounded?) -> Meaning {
+  from text
+  claim if result is :value(value) { not is_placeholder(value, self) }
+
+  // An exact match comes first, since the two marks may differ only as " #" and "#" do.
+  if text == @block { return :block }
+  if text == @empty { return :empty }
+
+  bare = trim_invisible(text)
+  if bare == @block or (number is not none and number == @block_number) { return :block }
+  if bare == @empty or (number is not none and number == @empty_number) { return :empty }
+  if bare == "?" and @is_question_mark_declared { return :value(bare) }
+  if bare == "?" or bare.is_empty() { :empty } else { :value(text) }
 }

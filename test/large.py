@@ -56,6 +56,11 @@ check(
 check("a long answer", 100000, 1, one_row(100000, [{"number": 1, "clue": "a", "answer": "A" * 100000}]), "No faults.")
 check("many clues for one answer", 500, 1, one_row(500, [{"number": 1, "clue": "a", "answer": "A" * 500}] * 500), "1 fault:")
 
+unfilled = {**open_grid(500), "solution": [["?", " 0", 0.0, "# "] * 125] * 500}
+check("a placeholder in every square", 500, 500, unfilled, "250,000 faults:")
+numbered = {**one_row(100000, [[1, "a"]], 1.5), "block": "1.5" + "0" * 10**6 + "1"}
+check("many numbers and a huge mark", 100000, 1, numbered, "No faults.", seconds=20)
+
 details = {"clue": "a", "answer": "A", "enumeration": "1", "cells": [[1, 1]]}
 repeated = {"number": 1, "continued": [{"number": 1, "direction": "Across"}] * 29999, **details}
 check("a clue that repeats a long answer", 30000, 1, one_row(30000, [repeated]), "3 faults:")
