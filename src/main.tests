@@ -208,3 +208,55 @@ test "a question mark is empty in a list or an object, and with a space beside i
       == CommandResult { exit_code: 1, stdout: "{expected}\n" }
   })
 }
+
+fn run_clues(across: Str, down: Str) -> CommandResult {
+  run_command("-", input: file_of(2, 2, """
+    "puzzle": [[1, 2], [3, 0]], "solution": [["A", "T"], ["N", "O"]],
+    "clues": \{"Across": {across}, "Down": {down}}
+    """))
+}
+
+test "a clue whose HTML shows nothing is blank" with scenarios {
+  across = `[[1, "&nbsp;"], [3, "<i></i>"]]`
+  down = `[[1, "<B> &#160;</B><br/>"], {"number": 2, "clue": "&#x200B;&shy;"}]`
+  expected = """
+    4 faults:
+      row 1, column 1: the clue for 1 Across is blank
+      row 1, column 1: the clue for 1 Down is blank
+      row 1, column 2: the clue for 2 Down is blank
+      row 2, column 1: the clue for 3 Across is blank
+
+        1   2
+      ┌───┬───┐
+      │1! │2! │
+    1 │ A │ T │
+      ├───┼───┤
+      │3! │   │
+    2 │ N │ O │
+      └───┴───┘
+    ! fault
+    """
+  with_tool(() => {
+    expect run_clues(across, down) == CommandResult { exit_code: 1, stdout: "{expected}\n" }
+  })
+}
+
+test "a clue that's an image, or only looks like a tag, isn't blank" with scenarios {
+  across = `[[1, "<3"], [3, "&#60;i&#62;"]]`
+  down = `[[1, "<IMG src=\"an.png\">"], {"number": 2, "clue": "<i"}]`
+  expected = """
+    No faults.
+
+        1   2
+      ┌───┬───┐
+      │1  │2  │
+    1 │ A │ T │
+      ├───┼───┤
+      │3  │   │
+    2 │ N │ O │
+      └───┴───┘
+    """
+  with_tool(() => {
+    expect run_clues(across, down) == CommandResult { stdout: "{expected}\n" }
+  })
+}
