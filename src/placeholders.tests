@@ -5,6 +5,7 @@ import ./grid { Kind, Position }
 import ./ipuz
 import ./report
 import ./samples { faults_in, file_of }
+import ./visible
 
 // The ways to write a square's only value, which goes in place of the ~.
 const places: List<Text> = [
@@ -166,4 +167,122 @@ test "a miswritten mark in the puzzle grid is a label or a given value" {
   (written, text) = each((`"# "`, "# "), (`" 0"`, " 0"), ("0.0", "0.0"))
   file = file_of(1, 1, "\"puzzle\": [[\{\"cell\": {written}, \"value\": {written}}]]")
   expect ipuz.read(file).crossword.cells == [[Cell { kind: :playable, label: text, given: text }]]
+}
+
+fn faults_with_clue(clue: Str) -> List<Text> {
+  faults_in(file_of(2, 1, """
+    "puzzle": [[1, 0]], "solution": [["H", "I"]], "clues": \{"Across": [{clue}]}
+    """))
+}
+
+// Whether a clue with this text is called blank, which is the same in a pair and in an object.
+fn is_called_blank(html: Str) -> Bool {
+  found = faults_with_clue("[1, {json.quote(html)}]")
+  expect faults_with_clue("\{\"number\": 1, \"clue\": {json.quote(html)}}") == found
+  expect found == [] or found == ["row 1, column 1: the clue for 1 Across is blank"]
+  not found.is_empty()
+}
+
+// Pieces of HTML that show nothing.
+const hidden: List<Text> = [
+  " ",
+  "\n",
+  "\u{200b}",
+  "<i>",
+  "</i>",
+  "<B>",
+  "<br/>",
+  "<span title=\"é <img &amp;\"\n>",
+  "<imgx>",
+  "<img-x>",
+  "<im>",
+  "<a img>",
+  "</img>",
+  "&nbsp;",
+  "&ensp;",
+  "&emsp;",
+  "&thinsp;",
+  "&shy;",
+  "&zwnj;",
+  "&zwj;",
+  "&#160;",
+  "&#xA0;",
+  "&#Xa0;",
+  "&#0;",
+  "&#xE0001;",
+  "&#0000000000000000000000032;",
+]
+
+// Pieces that show something, whichever of those are beside them.
+const shown: List<Text> = [
+  "A",
+  "é",
+  "?",
+  ">",
+  ";",
+  "<",
+  "<3",
+  "<>",
+  "</>",
+  "< i>",
+  "</ i>",
+  "<//i>",
+  "<é>",
+  "<!-- -->",
+  "<img>",
+  "<IMG src=\"a.png\">",
+  "<iMg/>",
+  "<img\nsrc=a>",
+  "&",
+  "&;",
+  "&amp;",
+  "&lt;i&gt;",
+  "&#60;i&#62;",
+  "&#38;nbsp;",
+  "&nbsp",
+  "&NBSP;",
+  "& nbsp;",
+  "&nb<i>sp;",
+  "&hairsp;",
+  "&#65;",
+  "&#x41;",
+  "&#160",
+  "&#;",
+  "&#x;",
+  "&#A0;",
+  "&#+32;",
+  "&#xx20;",
+  "&#xD800;",
+  "&#x110000;",
+  "&#4294967328;",
+  "&#99999999999999999999;",
+]
+
+fn hidden_html(picks: [u8]) -> Text { picks.map(pick => hidden[pick % hidden.size]).join("") }
+
+test "a clue is blank just if none of its pieces shows" (before: List<u8>, after: List<u8>) {
+  (start, end) = (hidden_html(before), hidden_html(after))
+  for piece in hidden { expect is_called_blank(start + piece + end) }
+  for piece in shown { expect not is_called_blank(start + piece + end) }
+
+  // A tag that's never closed shows as it's written.
+  for piece in ["<i", "</i", "<br/", "<i &nbsp;"] { expect not is_called_blank(start + piece) }
+}
+
+test "a reference shows just if the character that it names does" {
+  first = each(0, 0x2000)
+  for code in first..first + 0x100 {
+    is_blank = visible.shows_nothing(Char.of(u32(code)) else panic("no surrogate"))
+    expect is_called_blank("&#{code};") == is_blank
+    expect is_called_blank("&#x{code.hex(1)};") == is_blank
+  }
+}
+
+test "a clue with an image needs no text, and only its text is HTML" {
+  expect faults_with_clue(`{"number": 1, "clue": "&nbsp;", "image": "hi.png"}`) == []
+  expect faults_with_clue(`{"number": 1, "image": "<i>"}`) == []
+  expect faults_with_clue(`{"number": 1, "clue": "&nbsp;", "image": " "}`)
+    == ["row 1, column 1: the clue for 1 Across is blank"]
+  expect faults_with_clue(`{"number": 1, "clue": "a", "answer": "<i>"}`)
+    == [`row 1, column 1: the clue for 1 Across gives the answer "<i>", but the grid has "HI"`]
 }
