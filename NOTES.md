@@ -1,7 +1,8 @@
 # Notes
 
 ## Open questions
-- **Is a placeholder a solution?** A clue of just "&nbsp;" passes. The ticket makes it a fault.
+- **Should a clue that only a browser would hide be blank?** `<!-- to do -->`, `&hairsp;` and an `<img>` with no source pass, as the ticket's definitions say, though the solver sees nothing (rule 9).
+- **Is `</img>` an image?** It's an `img` tag by the ticket's words, but it shows nothing. Here it isn't one, so a clue of just that is blank.
 
 ## Rules that must always hold
 1. No answer runs through a block, a void or a bar, whichever neighbor declares the bar, and none stops short of one or of the edge.
@@ -12,6 +13,7 @@
 6. A cell that's written as an object is checked like a plain one, and its value and style show in what's printed.
 7. No file crashes the command, or sends control characters to my terminal.
 8. A puzzle never passes with a playable square whose only solution is a mark, or a "?" that its `charset` doesn't have.
+9. A puzzle never passes with a clue that shows the solver nothing. README.md says what counts as showing.
 
 ## Other rules
 - Rows and columns count from 1 at the top left. Faults with no square come first, and the rest follow in reading order.
@@ -23,6 +25,7 @@
 - A given value on a block or a void is listed below the drawing, and passes.
 - Clues are matched with the numbers that the grid implies, and not with the file's. A clue with no answer is reported at the square that should have its number, or else the one that does, and always with its place in its list.
 - An answer has exactly one clue of its own, or none if another clue continues in it. A clue needs a text or an image.
+- A numeric reference in a clue is the Unicode character with that number, so "&#133;" is a control character and not an ellipsis. One with no ";", with a tag inside it, or whose number is no character is visible.
 - A further number with no direction, as in "1/5", runs the clue's own way if there's such an answer, and otherwise the other way. "1/1" is both answers from square 1, and a fault if only one begins there.
 - A linked clue may name its parts in `number`, `numbers` and `continued` at once. It begins where `number` does, and the rest are in the order of the last of those that names them all. A number that one field repeats is two parts.
 - A clue may name an answer twice, as NEW YORK NEW YORK needs. The answer's letters then count twice.

@@ -4,6 +4,7 @@ part ipuz_clues, ipuz_solution, ipuz_styles
 
 import decimal { Unbounded }
 import json { Node }
+import ./clue_html
 import ./crossword { Cell, Clue, Crossword, Entry, Enumeration, Link, Solution }
 import ./faults { Fault, excerpt, quoted }
 import ./grid { Direction, Position, Sides }

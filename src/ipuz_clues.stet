@@ -47,7 +47,7 @@ fn Reader.read_clue(edit self, node: Node, direction: Direction, place: Str) -> 
     entry: Entry { number: first.number, direction },
     continued: merged(numbers[1..], @read_links(node.at("continued"), place)),
     references: @read_links(node.at("references"), place),
-    is_blank: is_blank(text) and is_blank(node.at("image")),
+    is_blank: clue_html.is_blank(scalar(text) else "") and is_blank(node.at("image")),
     answer: @read_optional_text(node.at("answer"), "an answer in {place}"),
     enumeration: @read_enumeration(node.at("enumeration"), place),
     cells: @read_coordinates(node.at("cells"), place),

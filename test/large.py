@@ -61,6 +61,9 @@ check("a placeholder in every square", 500, 500, unfilled, "250,000 faults:")
 numbered = {**one_row(100000, [[1, "a"]], 1.5), "block": "1.5" + "0" * 10**6 + "1"}
 check("many numbers and a huge mark", 100000, 1, numbered, "No faults.", seconds=20)
 
+for piece, first_line in [("<i> &#160;&shy;</i>", "1 fault:"), ("<i", "No faults."), ("&#0", "No faults.")]:
+    check(f"a huge clue of {piece}", 2, 1, one_row(2, [[1, piece * 10**6]]), first_line, seconds=20)
+
 details = {"clue": "a", "answer": "A", "enumeration": "1", "cells": [[1, 1]]}
 repeated = {"number": 1, "continued": [{"number": 1, "direction": "Across"}] * 29999, **details}
 check("a clue that repeats a long answer", 30000, 1, one_row(30000, [repeated]), "3 faults:")
