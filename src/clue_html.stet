@@ -6,8 +6,12 @@ const tag_name_ends = ascii_set(" \t\n\u{c}\r/")
 
 // This stops at the first thing that shows, so it searches past an unclosed "<" or "&" only once.
 pub fn is_blank(html: Str) -> Bool {
+  claim terminates
+
   var rest = trim_invisible(html)
   while not rest.is_empty() {
+    decreases rest.size
+
     after = after_hidden_tag(rest) else after_hidden_reference(rest) else return false
     rest = trim_invisible(after)
   }
@@ -17,6 +21,8 @@ pub fn is_blank(html: Str) -> Bool {
 
 // What follows the tag at the start of `html`, or none if there's no tag there or it's an image.
 fn after_hidden_tag(html: Str) -> Str? {
+  claim if result is some(rest) { rest.size < html.size }
+
   (tag, after) = (try html.strip_prefix("<")).cut('>')
   first = try tag.trim_prefix("/").bytes.first()
   name = tag.bytes[..tag.find_in(tag_name_ends) else tag.size]  // It's empty for an end tag.
@@ -25,6 +31,8 @@ fn after_hidden_tag(html: Str) -> Str? {
 
 // What follows the reference at the start of `html`, or none if there's none there or it shows.
 fn after_hidden_reference(html: Str) -> Str? {
+  claim if result is some(rest) { rest.size < html.size }
+
   (name, after) = (try html.strip_prefix("&")).cut(';')
   is_hidden = invisible_names.has(name) or (numbered_char(name) is some(c) and shows_nothing(c))
   if is_hidden { after } else { none }
