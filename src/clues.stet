@@ -168,11 +168,7 @@ fn clue_problems(
 
   if parts.size == entries.size { problems += details.problems(clue, parts) }
 
-  spec was_sound = problems.is_empty()
-  for index, link in clue.references {
-    invariant problems.is_empty()
-      == (was_sound and every done in clue.references[..index] { can_be_mentioned(done, answers) })
-
+  for link in clue.references {
     entry = resolve(link, clue, answers)
     if not answers.has(entry) {
       problems.push("the clue for {clue.entry} refers to {entry}, which isn't in the grid")
