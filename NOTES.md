@@ -1,8 +1,8 @@
 # Notes
 
 ## Open questions
-- **Should a clue that only a browser would hide be blank?** `<!-- to do -->`, `&hairsp;` and an `<img>` with no source pass, as the ticket's definitions say, though the solver sees nothing (rule 9).
-- **Is `</img>` an image?** It's an `img` tag by the ticket's words, but it shows nothing. Here it isn't one, so a clue of just that is blank.
+- **Is "( 3 )" a length?** Here it isn't, since commas, hyphens, apostrophes and spaces may only come between two numbers. That also keeps "('75)" from being one.
+- **Should an invisible character inside a length or a mention be ignored?** The ticket only removes them at the ends of the words, so "19-&shy;Down" isn't a mention, though the solver sees one.
 
 ## Rules that must always hold
 1. No answer runs through a block, a void or a bar, whichever neighbor declares the bar, and none stops short of one or of the edge.
@@ -14,6 +14,8 @@
 7. No file crashes the command, or sends control characters to my terminal.
 8. A puzzle never passes with a playable square whose only solution is a mark, or a "?" that its `charset` doesn't have.
 9. A puzzle never passes with a clue that shows the solver nothing. README.md says what counts as showing.
+10. With `--proofread`, a puzzle never passes with a length that doesn't fit or a mention of an answer that isn't in the grid, and it keeps every fault that it has without the option.
+11. The proof sheet leaves out no answer, and has each numbered clue just once, beside its own answer.
 
 ## Other rules
 - Rows and columns count from 1 at the top left. Faults with no square come first, and the rest follow in reading order.
@@ -26,14 +28,18 @@
 - Clues are matched with the numbers that the grid implies, and not with the file's. A clue with no answer is reported at the square that should have its number, or else the one that does, and always with its place in its list.
 - An answer has exactly one clue of its own, or none if another clue continues in it. A clue needs a text or an image.
 - A numeric reference in a clue is the Unicode character with that number, so "&#133;" is a control character and not an ellipsis. One with no ";", with a tag inside it, or whose number is no character is visible.
+- A clue that only a browser would hide isn't blank: `<!-- to do -->`, `&hairsp;` and an `<img>` with no source all pass. `</img>` isn't an image, so a clue of just that is blank. `</br>` is a space, as `<br>` is.
 - A further number with no direction, as in "1/5", runs the clue's own way if there's such an answer, and otherwise the other way. "1/1" is both answers from square 1, and a fault if only one begins there.
 - A linked clue may name its parts in `number`, `numbers` and `continued` at once. It begins where `number` does, and the rest are in the order of the last of those that names them all. A number that one field repeats is two parts.
 - A clue may name an answer twice, as NEW YORK NEW YORK needs. The answer's letters then count twice.
-- A reference with no direction may be to either answer with its number.
+- A reference with no direction may be to either answer with its number. If there are two, the proof sheet shows the one that runs the clue's own way.
 - A clue's `answer` is compared without case, spaces, punctuation or accents. A vowel sign, as in Hindi or Thai, and a Japanese voicing mark aren't accents. A given value is compared without case, but by no language's own rules, so a Turkish ı isn't I.
 - An enumeration may count either squares or letters, where a square holds several. The letters may be those of any choice of alternatives.
 - If its squares' alternatives let an answer's length vary by over 100 letters, a clue's `answer` or `enumeration` is a fault that says it can't be checked.
 - A clue's `cells` are a column and then a row. They count from 0 if most of the file's do, and otherwise from 1. A linked clue may list all of its squares, or just its first answer's.
+- The numbers of a length or a mention are in the digits 0 to 9, but a letter or digit of any script that touches a mention spoils it. An apostrophe may be ' or ’, and "and" and "or" may be in any case. "17-23-Across" is two mentions. A number that's too large for any grid is still a mention.
+- A clue's faults from proofreading follow its others: first its length's, and then its mentions'. It already has a fault if it has one in the very same words, so a wrong `enumeration` of "3,4" and a length of "(3, 4)" are two faults.
+- On the proof sheet, an answer's 100 characters are Unicode code points, and each answer of a linked clue is cut by itself. A clue has no line if its `number` or any of its `numbers` can't be read.
 - A grid that doesn't match the dimensions is a fault, and is then checked as it's written. What's missing from a short row of the puzzle counts as a void.
 - A fault quotes at most 40 characters, and 400 bytes, of a value from the file.
 - A cell that can't be read is a fault, and counts as playable and empty. A style that isn't defined, or bars other than T, R, B and L, are faults and have no effect.
