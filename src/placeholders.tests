@@ -1,5 +1,6 @@
 // Writes what an unfinished file may hold in every place that it could go, and checks the verdict.
 import json
+import ./clue_html
 import ./crossword { Cell, Solution }
 import ./grid { Kind, Position }
 import ./ipuz
@@ -180,6 +181,7 @@ fn is_called_blank(html: Str) -> Bool {
   found = faults_with_clue("[1, {json.quote(html)}]")
   expect faults_with_clue("\{\"number\": 1, \"clue\": {json.quote(html)}}") == found
   expect found == [] or found == ["row 1, column 1: the clue for 1 Across is blank"]
+  expect clue_html.words(html, has_image: false).is_empty() == not found.is_empty()
   not found.is_empty()
 }
 
