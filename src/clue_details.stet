@@ -1,7 +1,7 @@
 // Compares what a clue says of its answer, by `answer`, `enumeration` and `cells`, with the grid.
 import text_search
 import unicode
-import ./crossword { Clue, Crossword, Entry }
+import ./crossword { Clue, Crossword, Entry, Enumeration }
 import ./faults { quoted }
 import ./grid { Answer }
 import ./visible
@@ -58,30 +58,40 @@ pub fn Checker.problems(self, clue: Clue, parts: [Answer]) -> List<Text> {
     found.push("the clue for {clue.entry} lists cells that aren't its answer's")
   }
 
+  found + @letter_problems(clue.entry, parts, clue.answer, clue.enumeration)
+}
+
+// Compares what the clue for `entry` says of its letters with the solution.
+pub fn Checker.letter_problems(
+  self,
+  entry: Entry,
+  parts: [Answer],
+  answer: Text?,
+  enumeration: Enumeration?,
+) -> List<Text> {
+  if answer is none and enumeration is none { return [] }
+
   // A square with no solution has a fault of its own.
-  if not parts.all(part => @spellings.has(part)) { return found }
-  if (clue.answer is not none or clue.enumeration is not none)
-      and parts.sum(part => i128(@spellings[part].leeway)) > max_leeway {
-    found.push(
-      "the clue for {clue.entry} can't be checked, since its answer's length varies by over {max_leeway} letters"
-    )
-    return found
+  if not parts.all(part => @spellings.has(part)) { return [] }
+  if parts.sum(part => i128(@spellings[part].leeway)) > max_leeway {
+    return [
+      "the clue for {entry} can't be checked, since its answer's length varies by over {max_leeway} letters",
+    ]
   }
 
-  if clue.answer is some(answer) and not @can_spell(parts, answer) {
+  var found = List<Text>()
+  if answer is some(given) and not @can_spell(parts, given) {
     spelled = parts.map(part => quoted(@spellings[part].text)).join(" and ")
-    found.push(
-      "the clue for {clue.entry} gives the answer {quoted(answer)}, but the grid has {spelled}"
-    )
+    found.push("the clue for {entry} gives the answer {quoted(given)}, but the grid has {spelled}")
   }
 
   // Where a square holds several letters, setters count either the squares or the letters.
-  if clue.enumeration is some(enumeration) {
-    total = enumeration.lengths.sum(length => i128(length))
+  if enumeration is some(given) {
+    total = given.lengths.sum(length => i128(length))
     squares = square_count(parts)
     if total != squares and not @can_count(parts, total) {
       found.push(
-        "the clue for {clue.entry} is enumerated {quoted(enumeration.text)}, but has {squares} squares"
+        "the clue for {entry} is enumerated {quoted(given.text)}, but has {squares} squares"
       )
     }
   }

@@ -1,5 +1,6 @@
 // Compares a file's clues with the answers in its grid.
 import ./clue_details
+import ./clue_words
 import ./crossword { Clue, Crossword, Entry, Link }
 import ./faults { Fault }
 import ./grid { Answer, Position }
@@ -58,11 +59,12 @@ pub fn index_by_entry(answers: [Answer]) -> Map<Entry, Answer> {
   Map.of(answers, answer => (Entry { number: answer.number, direction: answer.direction }, answer))
 }
 
-pub fn clue_faults(crossword: Crossword, answers: [Answer]) -> List<Fault> {
+pub fn clue_faults(crossword: Crossword, answers: [Answer], should_proofread: Bool) -> List<Fault> {
   claim if result.is_empty() { are_matched(crossword.clues, index_by_entry(answers)) }
 
   // Apart from what clues say of their answers' letters and squares, nothing else is a fault.
-  claim if are_matched(crossword.clues, index_by_entry(answers))
+  claim if not should_proofread
+      and are_matched(crossword.clues, index_by_entry(answers))
       and crossword.clues.all(clue => not clue_details.has_details(clue)) {
     result.is_empty()
   }
@@ -77,7 +79,12 @@ pub fn clue_faults(crossword: Crossword, answers: [Answer]) -> List<Fault> {
     }
 
     at: Position? = squares.get(clue.entry.number)
-    faults += clue_problems(clue, by_entry, details).map(message => Fault { at, message })
+    var problems = clue_problems(clue, by_entry, details)
+    if should_proofread {
+      add_new(edit problems, wording_problems(clue, by_entry, details))
+    }
+
+    faults += problems.map(message => Fault { at, message })
   }
 
   faults
@@ -103,6 +110,11 @@ fn continuation(link: Link, clue: Clue, answers: Map<Entry, Answer>) -> Entry {
   } else {
     resolve(link, clue, answers)
   }
+}
+
+// All that a clue is for, in order, whether or not it's in the grid.
+fn entries_of(clue: Clue, answers: Map<Entry, Answer>) -> List<Entry> {
+  [clue.entry] + clue.continued.map(link => continuation(link, clue, answers))
 }
 
 // An answer needs exactly one clue of its own, but can do without if another clue continues in it.
@@ -154,7 +166,7 @@ fn clue_problems(
   claim if result.is_empty() { is_answered(clue, answers) }
   claim if is_answered(clue, answers) and not clue_details.has_details(clue) { result.is_empty() }
 
-  entries = [clue.entry] + clue.continued.map(link => continuation(link, clue, answers))
+  entries = entries_of(clue, answers)
   var problems = List<Text>(), parts = List<Answer>()
   for index, entry in entries {
     invariant problems.is_empty() == every done in entries[..index] { answers.has(done) }
@@ -177,6 +189,35 @@ fn clue_problems(
 
   if clue.is_blank { problems.push("the clue for {clue.entry} is blank") }
   problems
+}
+
+// What proofreading finds in a clue's words.
+fn wording_problems(
+  clue: Clue,
+  answers: Map<Entry, Answer>,
+  details: clue_details.Checker,
+) -> List<Text> {
+  words = clue.words()
+  var problems = List<Text>()
+  if clue_words.split_length(words) is some((before, length)) {
+    entries = entries_of(clue, answers)
+    if entries.all(entry => answers.has(entry)) {
+      parts = entries.map(entry => answers[entry])
+      problems += details.letter_problems(clue.entry, parts, none, length)
+    }
+
+    if before.is_empty() { problems.push("the clue for {clue.entry} has only a length") }
+  }
+
+  problems
+}
+
+// Adds each of `more` that isn't there yet.
+fn add_new(edit problems: List<Text>, more: [Text]) {
+  var seen = Set.of(problems)
+  for problem in more {
+    if seen.add(problem) { problems.push(problem) }
+  }
 }
 
 // Where to report a clue: the square that should have its number, or else the one that does.

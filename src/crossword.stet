@@ -1,4 +1,5 @@
 // A crossword as its file gives it, right or wrong.
+import ./clue_html
 import ./grid { Direction, Grid, Kind, Position, Sides, Square }
 import ./style { Style }
 
@@ -37,6 +38,8 @@ pub data Clue {
   entry: Entry,
   continued: List<Link>,   // The further answers that it's the clue for.
   references: List<Link>,  // The answers that it only mentions.
+  html: Text,
+  has_image: Bool,
   is_blank: Bool,
   answer: Text?,
   enumeration: Enumeration?,
@@ -51,6 +54,8 @@ pub data Crossword {
   clues: List<Clue>,
   named_styles: Map<Text, Style>,
 }
+
+pub fn Clue.words(self) -> Text { clue_html.words(@html, @has_image) }
 
 pub fn Solution.values(self, direction: Direction) -> [Text] {
   match direction {

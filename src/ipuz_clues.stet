@@ -42,12 +42,16 @@ fn Reader.read_clue(edit self, node: Node, direction: Direction, place: Str) -> 
     return none
   }
 
+  html: Text = if is_blank(text) { "" } else { scalar(text) else "" }
+  has_image = not is_blank(node.at("image"))
   Clue {
     place,
     entry: Entry { number: first.number, direction },
     continued: merged(numbers[1..], @read_links(node.at("continued"), place)),
     references: @read_links(node.at("references"), place),
-    is_blank: clue_html.is_blank(scalar(text) else "") and is_blank(node.at("image")),
+    html,
+    has_image,
+    is_blank: clue_html.is_blank(html) and not has_image,
     answer: @read_optional_text(node.at("answer"), "an answer in {place}"),
     enumeration: @read_enumeration(node.at("enumeration"), place),
     cells: @read_coordinates(node.at("cells"), place),

@@ -25,10 +25,10 @@ spec fn is_sound(
     and clues.are_matched(crossword.clues, answers)
 }
 
-pub fn check(source: [u8]) -> Report fails ipuz.Refusal {
+pub fn check(source: [u8], should_proofread: Bool = false) -> Report fails ipuz.Refusal {
   // Every file that can be read is checked against its own grid, and no fault is lost or added.
   claim if ipuz.read(source) returns read {
-    found_in_grid = disagreements(read.crossword, read.crossword.grid())
+    found_in_grid = disagreements(read.crossword, read.crossword.grid(), should_proofread)
     succeeds and is_permutation(result.faults, read.faults + found_in_grid)
   } else {
     fails
@@ -42,7 +42,7 @@ pub fn check(source: [u8]) -> Report fails ipuz.Refusal {
   }
 
   // A sound file passes, if its clues give no answer, enumeration or cells, which could be wrong.
-  claim if ipuz.read(source) returns read {
+  claim if not should_proofread and ipuz.read(source) returns read {
     own = read.crossword.grid()
     if read.faults.is_empty()
         and is_sound(read.crossword, own, own.numbers(), clues.index_by_entry(own.answers()))
@@ -65,7 +65,7 @@ pub fn check(source: [u8]) -> Report fails ipuz.Refusal {
   reading = ipuz.read(source)
   crossword = reading.crossword
   grid = crossword.grid()
-  found = reading.faults + disagreements(crossword, grid)
+  found = reading.faults + disagreements(crossword, grid, should_proofread)
   faulty = Set.of(found.filter_map(fault => fault.at))
   Report {
     faults: faults.in_reading_order(found),
@@ -74,18 +74,21 @@ pub fn check(source: [u8]) -> Report fails ipuz.Refusal {
   }
 }
 
-fn disagreements(crossword: Crossword, grid: Grid) -> List<Fault> {
+fn disagreements(crossword: Crossword, grid: Grid, should_proofread: Bool) -> List<Fault> {
   // No check's findings are lost on the way to the verdict.
   claim every fault in checks.size_faults(crossword) { result.has(fault) }
   claim every fault in checks.number_faults(crossword, grid.numbers()) { result.has(fault) }
   claim every fault in checks.solution_faults(crossword, grid) { result.has(fault) }
-  claim every fault in clues.clue_faults(crossword, grid.answers()) { result.has(fault) }
+  claim every fault in clues.clue_faults(crossword, grid.answers(), should_proofread) {
+    result.has(fault)
+  }
 
   claim if result.is_empty() {
     is_sound(crossword, grid, grid.numbers(), clues.index_by_entry(grid.answers()))
   }
 
-  claim if is_sound(crossword, grid, grid.numbers(), clues.index_by_entry(grid.answers()))
+  claim if not should_proofread
+      and is_sound(crossword, grid, grid.numbers(), clues.index_by_entry(grid.answers()))
       and crossword.clues.all(clue => not clue_details.has_details(clue)) {
     result.is_empty()
   }
@@ -100,7 +103,7 @@ fn disagreements(crossword: Crossword, grid: Grid) -> List<Fault> {
   checks.size_faults(crossword)
     + checks.number_faults(crossword, grid.numbers())
     + checks.solution_faults(crossword, grid)
-    + clues.clue_faults(crossword, grid.answers())
+    + clues.clue_faults(crossword, grid.answers(), should_proofread)
 }
 
 spec fn is_safe_to_print(text: Str) -> Bool {

@@ -1,0 +1,76 @@
+// Checks whole files with the option to proofread them.
+import json
+import ./report
+import ./samples { faults_in, file_of }
+
+const cat = `[["C", "A", "T"], ["O", "#", "O"], ["W", "O", "E"]]`
+
+fn file_with(clues: Str, solution: Str = cat) -> Text {
+  file_of(3, 3, """
+    "puzzle": [[1, 0, 2], [0, "#", 0], [3, 0, 0]], "solution": {solution}, "clues": {clues}
+    """)
+}
+
+// A file whose clues are sound, except perhaps for the one with these members, for 1 Across.
+fn file_with_first(members: Str, solution: Str = cat) -> Text {
+  clues = """
+    \{"Across": [\{"number": 1, {members}}, [3, "Sorrow"]], "Down": [[1, "Moo"], [2, "Digit"]]}
+    """
+  file_with(clues, solution)
+}
+
+fn messages_in(file: Str) -> List<Text> {
+  report.check(file, should_proofread: true).faults.map(fault => fault.message)
+}
+
+fn messages_for(text: Str) -> List<Text> {
+  messages_in(file_with_first("\"clue\": {json.quote(text)}"))
+}
+
+test "a length has to fit, but only if the clues are proofread" {
+  expect messages_for(each("Pet (3)", "Pet (1-2)", "Pet (1975)", "Pet (7, 2 words)")) == []
+  expect messages_for(each("Pet (7)", "Pet <i>&#40;7)</i>&nbsp;"))
+    == [`the clue for 1 Across is enumerated "7", but has 3 squares`]
+  expect faults_in(file_with_first(`"clue": "Pet (7)"`)) == []
+}
+
+test "a length gets just the faults that an enumeration does" {
+  first_row = each(
+    `"C", "A", "T"`,
+    `"C", ["A", "OA"], "TER"`,
+    `"C", "?", "T"`,
+    "\"C\", \"A\", [\"T\", \"{"T".repeat(102)}\"]",
+  )
+  solution = cat.replace(`"C", "A", "T"`, first_row)
+  numbers = each(`[1]`, `[1, 3]`, `[1, 1]`, `[1, 9]`)
+  for length in ["0", "3", "4", "5", "3, 3", "3-4'2", "99"] {
+    as_length = "\"numbers\": {numbers}, \"clue\": \"Pet ({length})\""
+    as_field = "\"numbers\": {numbers}, \"clue\": \"Pet\", \"enumeration\": \"{length}\""
+    as_both = "{as_length}, \"enumeration\": \"{length}\""
+    expected = report.check(file_with_first(as_field, solution)).faults.map(fault => fault.message)
+    expect messages_in(file_with_first(as_length, solution)) == expected
+    expect messages_in(file_with_first(as_both, solution)) == expected
+  }
+}
+
+test "a length is checked even if the clue has an enumeration" {
+  wrong = `the clue for 1 Across is enumerated "7", but has 3 squares`
+  expect messages_in(file_with_first(`"clue": "Pet (7)", "enumeration": 3`)) == [wrong]
+  expect messages_in(file_with_first(`"clue": "Pet (7)", "enumeration": 8`))
+    == [wrong.replace("7", "8"), wrong]
+}
+
+test "a clue has to be more than a length" {
+  bare = "the clue for 1 Across has only a length"
+  expect messages_for(each("(3)", " <b>(1, 2)</b>", "&shy;(3)")) == [bare]
+  expect messages_for("(7)") == [`the clue for 1 Across is enumerated "7", but has 3 squares`, bare]
+  expect messages_in(file_with_first(`"clue": "(3)", "numbers": [1, 9]`))
+    == ["clue 1 in the Across list is for 9 Across, which isn't in the grid", bare]
+  expect messages_for(each("<img>(3)", "(1975)", "(3) (3)")) == []
+  expect messages_in(file_with_first(`"clue": "(3)", "image": "cat.png"`)) == []
+}
+
+test "two clues may have the same fault" {
+  found = messages_in(file_with_first(`"clue": "(3)"}, {"number": 1, "clue": "(3)"`))
+  expect found.count(message => message == "the clue for 1 Across has only a length") == 2
+}
