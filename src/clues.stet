@@ -182,13 +182,15 @@ fn clue_problems(
 
   for link in clue.references {
     entry = resolve(link, clue, answers)
-    if not answers.has(entry) {
-      problems.push("the clue for {clue.entry} refers to {entry}, which isn't in the grid")
-    }
+    if not answers.has(entry) { problems.push(missing_reference(clue, "{entry}")) }
   }
 
   if clue.is_blank { problems.push("the clue for {clue.entry} is blank") }
   problems
+}
+
+fn missing_reference(clue: Clue, name: Str) -> Text {
+  "the clue for {clue.entry} refers to {name}, which isn't in the grid"
 }
 
 // What proofreading finds in a clue's words.
@@ -207,6 +209,12 @@ fn wording_problems(
     }
 
     if before.is_empty() { problems.push("the clue for {clue.entry} has only a length") }
+  }
+
+  for mention in clue_words.mentions(words) {
+    if not (mention.entry() is some(entry) and answers.has(entry)) {
+      problems.push(missing_reference(clue, "{mention}"))
+    }
   }
 
   problems

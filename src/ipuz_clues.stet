@@ -42,7 +42,8 @@ fn Reader.read_clue(edit self, node: Node, direction: Direction, place: Str) -> 
     return none
   }
 
-  html: Text = if is_blank(text) { "" } else { scalar(text) else "" }
+  var html = scalar(text) else ""
+  if is_invisible(html) { html.clear() }
   has_image = not is_blank(node.at("image"))
   Clue {
     place,

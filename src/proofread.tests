@@ -74,3 +74,28 @@ test "two clues may have the same fault" {
   found = messages_in(file_with_first(`"clue": "(3)"}, {"number": 1, "clue": "(3)"`))
   expect found.count(message => message == "the clue for 1 Across has only a length") == 2
 }
+
+fn missing(name: Str) -> Text {
+  "the clue for 1 Across refers to {name}, which isn't in the grid"
+}
+
+test "a mention has to be in the grid, but only if the clues are proofread" {
+  expect messages_for("Like 1-Across, 3 across and 1- or 2-<b>Down</b>") == []
+  expect messages_for("See 19-, 2- and 3&nbsp;DOWN") == [missing("19 Down"), missing("3 Down")]
+  expect messages_for("See 9223372036854775808-Down") == [missing("9223372036854775808 Down")]
+  expect faults_in(file_with_first(`"clue": "See 19-Down"`)) == []
+}
+
+test "a mention adds no fault that its clue has, and takes none away" {
+  expect messages_for("See 9-Down, 09 down and 9-Across")
+    == [missing("9 Down"), missing("9 Across")]
+  link = each(`{"number": 9}`, `{"number": 9, "direction": "Across"}`)
+  expect messages_in(file_with_first("\"clue\": \"9-Across\", \"references\": [{link}, {link}]"))
+    == [missing("9 Across"), missing("9 Across")]
+}
+
+test "a mention doesn't link clues" {
+  clues = `{"Across": [[1, "With 3-Across, pet sorrow (3,3)"]], "Down": [[1, "a"], [2, "b"]]}`
+  expect messages_in(file_with(clues))
+    == [`the clue for 1 Across is enumerated "3,3", but has 3 squares`, "3 Across has no clue"]
+}
