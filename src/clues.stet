@@ -91,7 +91,7 @@ pub fn clue_faults(crossword: Crossword, answers: [Answer], should_proofread: Bo
 }
 
 // A link with no direction runs the clue's own way, unless its only answer runs the other way.
-fn resolve(link: Link, clue: Clue, answers: Map<Entry, Answer>) -> Entry {
+pub fn resolve(link: Link, clue: Clue, answers: Map<Entry, Answer>) -> Entry {
   if link.direction is some(direction) { return Entry { number: link.number, direction } }
   along = Entry { number: link.number, direction: clue.entry.direction }
   crossing = Entry { number: link.number, direction: clue.entry.direction.other() }
@@ -113,7 +113,7 @@ fn continuation(link: Link, clue: Clue, answers: Map<Entry, Answer>) -> Entry {
 }
 
 // All that a clue is for, in order, whether or not it's in the grid.
-fn entries_of(clue: Clue, answers: Map<Entry, Answer>) -> List<Entry> {
+pub fn entries_of(clue: Clue, answers: Map<Entry, Answer>) -> List<Entry> {
   [clue.entry] + clue.continued.map(link => continuation(link, clue, answers))
 }
 

@@ -12,7 +12,7 @@ import ./report
 // Checks an ipuz version 2 crossword, lists its faults and draws its grid.
 data Options {
   file: cli.FileOrDash,  // the crossword, or - for standard input
-  proofread: Bool,       // check the clues' words too
+  proofread: Bool,       // check the clues' words too, and end with a proof sheet
 }
 
 Options is cli.Cli { file as "FILE" }

@@ -99,3 +99,61 @@ test "a mention doesn't link clues" {
   expect messages_in(file_with(clues))
     == [`the clue for 1 Across is enumerated "3,3", but has 3 squares`, "3 Across has no clue"]
 }
+
+fn sheet_of(file: Str) -> List<Text> { report.check(file, should_proofread: true).sheet }
+
+test "the sheet ends the report, and a heading with no lines is left out" {
+  down = file_of(1, 2, `"puzzle": [[1], [0]], "solution": [["H"], ["I"]]`)
+  expect report.check(down, should_proofread: true).text()
+    == report.check(down).text() + "\nDown:\n  1 HI: (no clue)\n"
+  block = file_of(1, 1, `"puzzle": [["#"]], "solution": [["#"]]`)
+  expect report.check(block, should_proofread: true).text() == report.check(block).text()
+}
+
+test "an answer with no clue points to the file's first clue that continues in it" {
+  expect sheet_of(file_with("""
+    \{"Down": [["9/3/8", "a"], ["2/3", "b"], ["x", "c"]], "Diagonal": [[1, "d"]],
+     "Across": [["1/1/3", "e"]]}
+    """))
+    == [
+      "Across:",
+      "  1 CAT COW WOE: e",
+      "  3 WOE: (see 9 Down)",
+      "Down:",
+      "  1 COW: (see 1 Across)",
+      "  2 TOE WOE: b",
+      "  9 (not in the grid) WOE (not in the grid): a",
+    ]
+}
+
+test "under a clue, each answer that it mentions or refers to comes once" {
+  references = `[{"number": 9}, {"number": 1}, {"number": 2}, {"number": 1}]`
+  text = "2-, 9- and 1-Down, 3 Across, 2 down"
+  expect sheet_of(file_with_first("\"clue\": \"{text}\", \"references\": {references}"))[1..7] == [
+    "  1 CAT: {text}",
+    "    2 Down: TOE",
+    "    1 Down: COW",
+    "    3 Across: WOE",
+    "    1 Across: CAT",
+    "  3 WOE: Sorrow",
+  ]
+}
+
+test "a square with no value for an answer's direction is a question mark" {
+  solution = each("null", "[]", `[["#", {"Down": "A"}, null]]`, `[[[], "?"]]`)
+  expect sheet_of(file_with_first(`"clue": "Pet"`, solution))[1] == "  1 ???: Pet"
+}
+
+test "an answer of over 100 characters is cut, wherever it's shown" {
+  (count, end) = each((94, "[A/O]T"), (95, "[A/O]…"), (97, "[A/…"))
+  start = "É".repeat(count)
+  solution = cat.replace(`"C", "A"`, "\{\"Across\": \"{start}\"}, [\"A\", \"O\"]")
+  expect sheet_of(file_with_first(`"numbers": [1, 3], "clue": "1-Across"`, solution))[1..3]
+    == ["  1 {start}{end} WOE: 1-Across", "    1 Across: {start}{end}"]
+}
+
+test "neither a clue nor an answer puts a control character or a line on the sheet" {
+  solution = cat.replace(`"A"`, `"\nA\u001b"`)
+  file = file_with_first(`"clue": "a&#27;\u009b&#x202E;&#10;b"`, solution)
+  expect report.check(file, should_proofread: true).text().contains("\n  1 C�A�T: a��� b\n")
+}

@@ -8,8 +8,14 @@ import ./faults { Fault }
 import ./grid { Answer, Grid, Position }
 import ./ipuz
 import ./picture
+import ./sheet
 
-pub data Report { faults: List<Fault>, unchecked: List<Text>, picture: List<Text> }
+pub data Report {
+  faults: List<Fault>,
+  unchecked: List<Text>,
+  picture: List<Text>,
+  sheet: List<Text>,
+}
 
 // The rules that a crossword has to keep, given the numbers and answers that its grid implies.
 spec fn is_sound(
@@ -71,6 +77,7 @@ pub fn check(source: [u8], should_proofread: Bool = false) -> Report fails ipuz.
     faults: faults.in_reading_order(found),
     unchecked: reading.unchecked,
     picture: picture.lines(crossword, grid, faulty),
+    sheet: if should_proofread { sheet.lines(crossword, grid.answers()) } else { [] },
   }
 }
 
@@ -115,7 +122,7 @@ pub fn Report.text(self) -> Text {
   claim is_safe_to_print(result)
 
   var text = ""
-  for section in [@fault_lines(), @unchecked_lines(), @picture] {
+  for section in [@fault_lines(), @unchecked_lines(), @picture, @sheet] {
     invariant is_safe_to_print(text)
 
     if not text.is_empty() and not section.is_empty() { add_line(edit text, "") }

@@ -1,0 +1,100 @@
+// The proof sheet, which sets each clue beside its answer.
+import ./clue_words
+import ./clues { entries_of, index_by_entry, resolve }
+import ./crossword { Clue, Crossword, Entry }
+import ./grid { Answer, Direction }
+
+const max_answer_chars = 100
+
+// A clue, or an answer that has none of its own.
+data Item {
+  parts: List<Entry>,  // The answers that it stands beside. It's listed under the first.
+  words: Text,
+  cited: List<Entry> = [],  // The answers that are shown under it.
+} where parts.size > 0
+
+pub fn lines(crossword: Crossword, answers: [Answer]) -> List<Text> {
+  by_entry = index_by_entry(answers)
+
+  // Each answer is spelled just once, since clues may name a long one any number of times.
+  var spellings = Map<Entry, Text>()
+  for entry, answer in by_entry { spellings[entry] = spelling_of(answer, crossword) }
+
+  items = items_of(crossword.clues, by_entry).sorted_by(item => item.parts[0].number)
+  section(:across, items, spellings) + section(:down, items, spellings)
+}
+
+fn section(direction: Direction, items: [Item], spellings: Map<Entry, Text>) -> List<Text> {
+  var listed = List<Text>()
+  for item in items {
+    if item.parts[0].direction != direction { continue }
+    if listed.is_empty() { listed.push("{direction.title}:") }
+    listed.push(item.line(spellings))
+    for entry in item.cited {
+      if spellings.get(entry) is some(spelling) { listed.push("    {entry}: {spelling}") }
+    }
+  }
+
+  listed
+}
+
+fn Item.line(self, spellings: Map<Entry, Text>) -> Text {
+  spelled = @parts.map(part => copy (spellings.get(part) else "(not in the grid)"))
+  "  {@parts[0].number} {spelled.join(" ")}: {@words}"
+}
+
+// The clues in the file's order, and then the answers that have none of their own.
+fn items_of(clues: [Clue], answers: Map<Entry, Answer>) -> List<Item> {
+  var items = clues.map(clue => item_of(clue, answers))
+  var continued_from = Map<Entry, Entry>()
+  for item in items {
+    for part in item.parts[1..] {
+      if not continued_from.has(part) { continued_from[part] = item.parts[0] }
+    }
+  }
+
+  clued = Set.of(clues.map(clue => clue.entry))
+  for entry, _ in answers {
+    if clued.has(entry) { continue }
+    words: Text = if continued_from.get(entry) is some(first) {
+      "(see {first})"
+    } else {
+      "(no clue)"
+    }
+
+    items.push(Item { parts: [entry], words })
+  }
+
+  items
+}
+
+fn item_of(clue: Clue, answers: Map<Entry, Answer>) -> Item {
+  words = clue.words()
+  mentioned = clue_words.mentions(words).filter_map(mention => mention.entry())
+  referenced = clue.references.map(link => resolve(link, clue, answers))
+  Item {
+    parts: entries_of(clue, answers),
+    words: if clue.is_blank { "(blank)" } else { words },
+    cited: Set.of(mentioned + referenced).keys(),
+  }
+}
+
+fn spelling_of(answer: Answer, crossword: Crossword) -> Text {
+  var text = ""
+  for at in answer.squares() {
+    values = if crossword.solution_at(at) is some(square) {
+      square.values(answer.direction)
+    } else {
+      []
+    }
+
+    match values {
+      [] => text.add("?")
+      [value] => text.add(value)
+      else => text.add("[{values.join("/")}]")
+    }
+  }
+
+  start = text.first_chars(max_answer_chars)
+  if start.size == text.size { text } else { "{start}…" }
+}
