@@ -260,3 +260,300 @@ test "a clue that's an image, or only looks like a tag, isn't blank" with scenar
     expect run_clues(across, down) == CommandResult { stdout: "{expected}\n" }
   })
 }
+
+// Checks a 3 by 3 grid with a block in its middle. `options` go before the file's name.
+fn run_ring(options: Str, clues: Str, solution: Str = cat) -> CommandResult {
+  scenarios.write_file("puzzle.ipuz", file_of(3, 3, """
+    "puzzle": [[1, 0, 2], [0, "#", 0], [3, 0, 0]], "solution": {solution}, "clues": \{{clues}}
+    """))
+  run_command("{options} puzzle.ipuz")
+}
+
+const cat = `[["C", "A", "T"], ["O", "#", "O"], ["W", "O", "E"]]`
+
+test "the sheet shows linked clues, mentions and references" with scenarios {
+  clues = """
+    "Across": [
+      \{"number": 1, "clue": "Sorrow of a pet that lost its 2-Down? (3, 3)",
+       "continued": [\{"number": 3, "direction": "Across"}]}],
+    "Down": [
+      [1, "Dairy animal (3)"],
+      \{"number": 2, "clue": "Digit that a 1 down lacks",
+       "references": [\{"number": 1, "direction": "Across"}, \{"number": 1, "direction": "Down"}]}]
+    """
+  expected = """
+    No faults.
+
+        1   2   3
+      ┌───┬───┬───┐
+      │1  │   │2  │
+    1 │ C │ A │ T │
+      ├───┼───┼───┤
+      │   │███│   │
+    2 │ O │███│ O │
+      ├───┼───┼───┤
+      │3  │   │   │
+    3 │ W │ O │ E │
+      └───┴───┴───┘
+
+    Across:
+      1 CAT WOE: Sorrow of a pet that lost its 2-Down? (3, 3)
+        2 Down: TOE
+      3 WOE: (see 1 Across)
+    Down:
+      1 COW: Dairy animal (3)
+      2 TOE: Digit that a 1 down lacks
+        1 Down: COW
+        1 Across: CAT
+    """
+  with_tool(() => {
+    expect run_ring("--proofread", clues) == CommandResult { stdout: "{expected}\n" }
+  })
+}
+
+test "a wrong length or mention is a fault, and so is a bare length" with scenarios {
+  clues = """
+    "Across": [[1, "Pet (7)"], [3, "See 19-Down, and 19-Down again"]],
+    "Down": [[1, "Dairy animal"], [2, "<b>(3)</b>"]]
+    """
+  expected = """
+    3 faults:
+      row 1, column 1: the clue for 1 Across is enumerated "7", but has 3 squares
+      row 1, column 3: the clue for 2 Down has only a length
+      row 3, column 1: the clue for 3 Across refers to 19 Down, which isn't in the grid
+
+        1   2   3
+      ┌───┬───┬───┐
+      │1! │   │2! │
+    1 │ C │ A │ T │
+      ├───┼───┼───┤
+      │   │███│   │
+    2 │ O │███│ O │
+      ├───┼───┼───┤
+      │3! │   │   │
+    3 │ W │ O │ E │
+      └───┴───┴───┘
+    ! fault
+
+    Across:
+      1 CAT: Pet (7)
+      3 WOE: See 19-Down, and 19-Down again
+    Down:
+      1 COW: Dairy animal
+      2 TOE: (3)
+    """
+  with_tool(() => {
+    expect run_ring("--proofread", clues) == CommandResult { exit_code: 1, stdout: "{expected}\n" }
+  })
+}
+
+test "without --proofread, a clue's words aren't checked" with scenarios {
+  clues = """
+    "Across": [[1, "Pet (7)"], [3, "See 19-Down, and 19-Down again"]],
+    "Down": [[1, "Dairy animal"], [2, "<b>(3)</b>"]]
+    """
+  expected = """
+    No faults.
+
+        1   2   3
+      ┌───┬───┬───┐
+      │1  │   │2  │
+    1 │ C │ A │ T │
+      ├───┼───┼───┤
+      │   │███│   │
+    2 │ O │███│ O │
+      ├───┼───┼───┤
+      │3  │   │   │
+    3 │ W │ O │ E │
+      └───┴───┴───┘
+    """
+  with_tool(() => {
+    expect run_ring("", clues) == CommandResult { stdout: "{expected}\n" }
+  })
+}
+
+test "mentions may share a direction, and other forms aren't guessed at" with scenarios {
+  clues = """
+    "Across": [
+      [1, "Hit of the year (1975)"],
+      \{"number": 3, "clue": "After 8&nbsp;DOWN (1-2)",
+       "references": [\{"number": 8, "direction": "Down"}]}],
+    "Down": [
+      [1, "Theme of 3-, 2- and 1‑Across"],
+      [2, "See 19, 19d, B9 Down or 9 downs (7, 2 words)"]]
+    """
+  expected = """
+    2 faults:
+      row 1, column 1: the clue for 1 Down refers to 2 Across, which isn't in the grid
+      row 3, column 1: the clue for 3 Across refers to 8 Down, which isn't in the grid
+
+        1   2   3
+      ┌───┬───┬───┐
+      │1! │   │2  │
+    1 │ C │ A │ T │
+      ├───┼───┼───┤
+      │   │███│   │
+    2 │ O │███│ O │
+      ├───┼───┼───┤
+      │3! │   │   │
+    3 │ W │ O │ E │
+      └───┴───┴───┘
+    ! fault
+
+    Across:
+      1 CAT: Hit of the year (1975)
+      3 WOE: After 8 DOWN (1-2)
+    Down:
+      1 COW: Theme of 3-, 2- and 1‑Across
+        3 Across: WOE
+        1 Across: CAT
+      2 TOE: See 19, 19d, B9 Down or 9 downs (7, 2 words)
+    """
+  with_tool(() => {
+    expect run_ring("--proofread", clues) == CommandResult { exit_code: 1, stdout: "{expected}\n" }
+  })
+}
+
+test "a length may count squares or letters, and the sheet shows whole values" with scenarios {
+  clues = """
+    "Across": [[1, "By its letters (5)"], [3, "Unfinished (9)"]],
+    "Down": [[1, "By its squares (3)"], [2, "By neither (2,2)"]]
+    """
+  solution = `[[{"Across": "C", "Down": "N"}, ["A", "U"], "TER"], ["O", "#", "S"], ["W", "?", "E"]]`
+  expected = """
+    2 faults:
+      row 1, column 3: the clue for 2 Down is enumerated "2,2", but has 3 squares
+      row 3, column 2: has no solution
+
+        1    2   3
+      ┌────┬───┬───┐
+      │1   │   │2! │
+    1 │C→N↓│A/U│TER│
+      ├────┼───┼───┤
+      │    │███│   │
+    2 │ O  │███│ S │
+      ├────┼───┼───┤
+      │3   │!  │   │
+    3 │ W  │ ? │ E │
+      └────┴───┴───┘
+    ? no solution   ! fault
+
+    Across:
+      1 C[A/U]TER: By its letters (5)
+      3 W?E: Unfinished (9)
+    Down:
+      1 NOW: By its squares (3)
+      2 TERSE: By neither (2,2)
+    """
+  with_tool(() => {
+    expect run_ring("--proofread", clues, solution)
+      == CommandResult { exit_code: 1, stdout: "{expected}\n" }
+  })
+}
+
+test "the sheet has stray, blank, repeated and missing clues" with scenarios {
+  clues = """
+    "Across": [[10, "Stray"], [3, "Second try"], [1, "&nbsp;"], [3, "First try"]],
+    "Down": [[1, "Dairy animal"]]
+    """
+  expected = """
+    4 faults:
+      clue 1 in the Across list is for 10 Across, which isn't in the grid
+      row 1, column 1: the clue for 1 Across is blank
+      row 1, column 3: 2 Down has no clue
+      row 3, column 1: 3 Across has 2 clues
+
+        1   2   3
+      ┌───┬───┬───┐
+      │1! │   │2! │
+    1 │ C │ A │ T │
+      ├───┼───┼───┤
+      │   │███│   │
+    2 │ O │███│ O │
+      ├───┼───┼───┤
+      │3! │   │   │
+    3 │ W │ O │ E │
+      └───┴───┴───┘
+    ! fault
+
+    Across:
+      1 CAT: (blank)
+      3 WOE: Second try
+      3 WOE: First try
+      10 (not in the grid): Stray
+    Down:
+      1 COW: Dairy animal
+      2 TOE: (no clue)
+    """
+  with_tool(() => {
+    expect run_ring("--proofread", clues) == CommandResult { exit_code: 1, stdout: "{expected}\n" }
+  })
+}
+
+test "the sheet has a clue's words without their HTML" with scenarios {
+  clues = """
+    "Across": [
+      [1, " <i>Tom</i> &amp; Jerry&#39;s<br/>Tom,\\n  e.g.&nbsp;"],
+      \{"number": 3, "clue": "(3)", "image": "sad.png"}],
+    "Down": [
+      [1, "<IMG src=\\"cow.png\\"> at a caf&eacute; &lt;b&gt; &amp;lt;"],
+      [2, "Not 1-<b>Across</b> (<i>3</i>)"]]
+    """
+  expected = """
+    No faults.
+
+        1   2   3
+      ┌───┬───┬───┐
+      │1  │   │2  │
+    1 │ C │ A │ T │
+      ├───┼───┼───┤
+      │   │███│   │
+    2 │ O │███│ O │
+      ├───┼───┼───┤
+      │3  │   │   │
+    3 │ W │ O │ E │
+      └───┴───┴───┘
+
+    Across:
+      1 CAT: Tom & Jerry's Tom, e.g.
+      3 WOE: [image] (3)
+    Down:
+      1 COW: [image] at a caf&eacute; <b> &lt;
+      2 TOE: Not 1-Across (3)
+        1 Across: CAT
+    """
+  with_tool(() => {
+    expect run_ring("--proofread", clues) == CommandResult { stdout: "{expected}\n" }
+  })
+}
+
+test "a linked clue's length is that of all its answers" with scenarios {
+  members = """
+    "puzzle": [[1, \{"cell": 0, "style": \{"barred": "R"}}, 2, 0, 0]],
+    "solution": [["A", "M", "T", "O", "O"]],
+    "clues": \{"Across": [
+      \{"number": 1, "clue": "Retort (2)",
+       "continued": [\{"number": 2, "direction": "Across"}]},
+      [2, "See 1 across"]]}
+    """
+  expected = """
+    1 fault:
+      row 1, column 1: the clue for 1 Across is enumerated "2", but has 5 squares
+
+        1   2   3   4   5
+      ┌───┬───┰───┬───┬───┐
+      │1! │   ┃2  │   │   │
+    1 │ A │ M ┃ T │ O │ O │
+      └───┴───┸───┴───┴───┘
+    ! fault
+
+    Across:
+      1 AM TOO: Retort (2)
+      2 TOO: See 1 across
+        1 Across: AM
+    """
+  with_tool(() => {
+    expect run_command("--proofread -", input: file_of(5, 1, members))
+      == CommandResult { exit_code: 1, stdout: "{expected}\n" }
+  })
+}
