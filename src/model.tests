@@ -53,3 +53,18 @@ pub fn Sketch.words(self) -> List<Word> {
 
   words
 }
+
+pub table bar_letters(bar: Bar) -> Str {
+  :no_bar or :still_no_bar => ""
+  :top                     => "T"
+  :right                   => "R"
+  :bottom                  => "B"
+  :left                    => "L"
+  :all_round               => "LBRT"
+}
+
+// A grid of this shape, in JSON.
+pub fn Sketch.rows(self, cell: fn(Int, Int) -> Text) -> Text {
+  rows = List.filled_by(@height, row => List.filled_by(@width, column => cell(row, column)))
+  "[{rows.map(row => "[{row.join(", ")}]").join(", ")}]"
+}

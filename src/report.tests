@@ -1,6 +1,6 @@
 // Writes whole files from generated grids, and compares the report with the plain model's view.
 import json
-import ./model { Sketch }
+import ./model { Sketch, bar_letters }
 import ./samples { file_of }
 
 // How one square is written. A plain square is written as an object anyway if it has a bar.
@@ -18,15 +18,6 @@ type Mistake =
 type Index = Int where 0 <= it < 5
 data Slip { row: Index, column: Index, mistake: Mistake }
 data Draft { sketch: Sketch, forms: [[Form; 5]; 5], slips: List<Slip> }
-
-table bar_letters(bar: model.Bar) -> Str {
-  :no_bar or :still_no_bar => ""
-  :top                     => "T"
-  :right                   => "R"
-  :bottom                  => "B"
-  :left                    => "L"
-  :all_round               => "LBRT"
-}
 
 fn Draft.mistake_at(self, row: Int, column: Int) -> Mistake? {
   @slips.first_where(slip => slip.row == row and slip.column == column)?.mistake
@@ -80,11 +71,6 @@ fn Draft.clue_list(self, words: [model.Word], is_across: Bool) -> Text {
   }
 
   "[{clues.join(", ")}]"
-}
-
-fn Sketch.rows(self, cell: fn(Int, Int) -> Text) -> Text {
-  rows = List.filled_by(@height, row => List.filled_by(@width, column => cell(row, column)))
-  "[{rows.map(row => "[{row.join(", ")}]").join(", ")}]"
 }
 
 fn Draft.file(self) -> Text {

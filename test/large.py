@@ -7,12 +7,12 @@ import subprocess
 import time
 
 
-def check(name, width, height, fields, first_line, seconds=60):
+def check(name, width, height, fields, first_line, seconds=60, options=()):
     head = {"version": "http://ipuz.org/v2", "kind": ["http://ipuz.org/crossword#1"]}
     source = json.dumps({**head, "dimensions": {"width": width, "height": height}, **fields})
     started = time.monotonic()
     run = subprocess.run(
-        [os.environ["PROGRAM"], "-"], input=source.encode(), capture_output=True, timeout=seconds
+        [os.environ["PROGRAM"], *options, "-"], input=source.encode(), capture_output=True, timeout=seconds
     )
     print(f"{name}: {len(source)} bytes in, {len(run.stdout)} out, {time.monotonic() - started:.1f} s")
     assert run.returncode == (0 if first_line == "No faults." else 1), (name, run.stderr)
@@ -98,3 +98,34 @@ for fill, squares in fills.items():
         ]:
             fields = {**grid, "clues": {"Across": clues}}
             check(f"{fill}, {naming}, {detail}", len(squares) + 3, 1, fields, first_line, seconds=20)
+
+
+def proofread(name, width, height, fields, first_line):
+    check(f"proofread: {name}", width, height, fields, first_line, seconds=20, options=["--proofread"])
+
+
+proofread("sound", 500, 500, open_grid(500), "No faults.")
+
+for piece, count, first_line in [
+    ("<i> &#160;&shy;</i>", 10**6, "1 fault:"),
+    ("<i", 10**6, "No faults."),
+    ("&#0", 10**6, "No faults."),
+    ("(1,", 10**6, "No faults."),
+    ("9", 10**6, "No faults."),
+    ("1-, ", 10**6, "No faults."),
+    ("1-Across 2-Down ", 10**5, "1 fault:"),
+]:
+    proofread(f"a huge clue of {piece}", 2, 1, one_row(2, [[1, piece * count]]), first_line)
+
+shared = "".join(f"{n}-, " for n in range(2, 200002)) + "1-Across"
+proofread("many wrong mentions", 2, 1, one_row(2, [[1, shared]]), "200,000 faults:")
+proofread("a huge length", 2, 1, one_row(2, [[1, "a (" + "1," * 10**6 + "1)"]]), "1 fault:")
+
+# However long an answer is, and however often it's named, the sheet stays short.
+for fill, squares in {**fills, "one huge letter": ["A" + "\u0301" * 10**5, "A"]}.items():
+    grid = {"puzzle": [[1, 0, "#", 2] + [0] * (len(squares) - 1)], "solution": [["A", "A", "#"] + squares]}
+    for naming, clues, first_line in [
+        ("many clues", [[1, "a"]] + [[2, "2-Across (99)"]] * 50000, "50,001 faults:"),
+        ("many parts", [["1" + "/2" * 50000, "a (99)"]], "1 fault:"),
+    ]:
+        proofread(f"{fill}, {naming}", len(squares) + 3, 1, {**grid, "clues": {"Across": clues}}, first_line)
