@@ -46,6 +46,14 @@ pub spec fn has_details(clue: Clue) -> Bool {
   clue.answer is not none or clue.enumeration is not none or clue.cells is not none
 }
 
+// Whether these lengths add up to the squares of `parts`, or to the letters of one of their
+// spellings. There's no telling if a square has no solution.
+pub spec fn Checker.allows(self, parts: [Answer], lengths: [Int]) -> Bool {
+  not (every part in parts { @spellings.has(part) })
+    or lengths.sum() == parts.sum(part => part.length)
+    or (i128.of(lengths.sum()) is some(total) and @can_count(parts, total))
+}
+
 // `parts` are the answers that the clue is for, in order.
 pub fn Checker.problems(self, clue: Clue, parts: [Answer]) -> List<Text> {
   require parts.size > 0
@@ -69,6 +77,8 @@ pub fn Checker.letter_problems(
   answer: Text?,
   enumeration: Enumeration?,
 ) -> List<Text> {
+  claim if result.is_empty() and enumeration is some(given) { @allows(parts, given.lengths) }
+
   if answer is none and enumeration is none { return [] }
 
   // A square with no solution has a fault of its own.

@@ -49,6 +49,43 @@ pub spec fn are_matched(clues: [Clue], answers: Map<Entry, Answer>) -> Bool {
     and every clue in clues { is_answered(clue, answers) }
 }
 
+// Every answer that a clue's words mention is in the grid. If they end with a length, it fits, and
+// they have more than that.
+spec fn is_well_worded(
+  clue: Clue,
+  answers: Map<Entry, Answer>,
+  details: clue_details.Checker,
+) -> Bool {
+  (every mention in clue_words.mentions(clue.words()) {
+    mention.entry() is some(entry) and answers.has(entry)
+  })
+    and if clue_words.split_length(clue.words()) is some((before, length)) {
+      entries = entries_of(clue, answers)
+      not before.is_empty()
+        and (not (every entry in entries { answers.has(entry) })
+          or details.allows(entries.map(entry => answers[entry]), length.lengths))
+    } else {
+      true
+    }
+}
+
+pub spec fn are_well_worded(crossword: Crossword, answers: [Answer]) -> Bool {
+  by_entry = index_by_entry(answers)
+  details = clue_details.Checker(crossword, by_entry)
+  every clue in crossword.clues { is_well_worded(clue, by_entry, details) }
+}
+
+// A fault that's found without proofreading.
+pub spec fn is_plain_fault(fault: Fault, crossword: Crossword, answers: [Answer]) -> Bool {
+  by_entry = index_by_entry(answers)
+  squares = squares_by_number(crossword, answers)
+  details = clue_details.Checker(crossword, by_entry)
+  unclued_answers(crossword.clues, by_entry).has(fault) or any clue in crossword.clues {
+    fault.at == squares.get(clue.entry.number)
+      and clue_problems(clue, by_entry, details).has(fault.message)
+  }
+}
+
 pub fn index_by_entry(answers: [Answer]) -> Map<Entry, Answer> {
   claim every entry: Entry {
     result.has(entry) == any answer in answers {
@@ -61,6 +98,7 @@ pub fn index_by_entry(answers: [Answer]) -> Map<Entry, Answer> {
 
 pub fn clue_faults(crossword: Crossword, answers: [Answer], should_proofread: Bool) -> List<Fault> {
   claim if result.is_empty() { are_matched(crossword.clues, index_by_entry(answers)) }
+  claim if result.is_empty() and should_proofread { are_well_worded(crossword, answers) }
 
   // Apart from what clues say of their answers' letters and squares, nothing else is a fault.
   claim if not should_proofread
@@ -69,25 +107,46 @@ pub fn clue_faults(crossword: Crossword, answers: [Answer], should_proofread: Bo
     result.is_empty()
   }
 
+  // Proofreading only adds to the faults.
+  claim every fault: Fault {
+    if is_plain_fault(fault, crossword, answers) {
+      result.has(fault)
+    } else {
+      should_proofread or not result.has(fault)
+    }
+  }
+
   by_entry = index_by_entry(answers)
   squares = squares_by_number(crossword, answers)
   details = clue_details.Checker(crossword, by_entry)
-  var faults = unclued_answers(crossword.clues, by_entry)
-  for index, clue in crossword.clues {
-    invariant if faults.is_empty() {
-      every done in crossword.clues[..index] { is_answered(done, by_entry) }
-    }
+  unclued_answers(crossword.clues, by_entry) + crossword.clues.flat_map(clue => {
+    faults_of(clue, squares.get(clue.entry.number), by_entry, details, should_proofread)
+  })
+}
 
-    at: Position? = squares.get(clue.entry.number)
-    var problems = clue_problems(clue, by_entry, details)
-    if should_proofread {
-      add_new(edit problems, wording_problems(clue, by_entry, details))
-    }
-
-    faults += problems.map(message => Fault { at, message })
+fn faults_of(
+  clue: Clue,
+  at: Position?,
+  answers: Map<Entry, Answer>,
+  details: clue_details.Checker,
+  should_proofread: Bool,
+) -> List<Fault> {
+  claim result.is_empty()
+    == (clue_problems(clue, answers, details).is_empty()
+      and (not should_proofread or wording_problems(clue, answers, details).is_empty()))
+  claim every fault: Fault {
+    result.has(fault)
+      == (fault.at == at
+        and (clue_problems(clue, answers, details).has(fault.message)
+          or (should_proofread and wording_problems(clue, answers, details).has(fault.message))))
   }
 
-  faults
+  var problems = clue_problems(clue, answers, details)
+  if should_proofread {
+    add_new(edit problems, wording_problems(clue, answers, details))
+  }
+
+  problems.map(message => Fault { at, message })
 }
 
 // A link with no direction runs the clue's own way, unless its only answer runs the other way.
@@ -199,6 +258,8 @@ fn wording_problems(
   answers: Map<Entry, Answer>,
   details: clue_details.Checker,
 ) -> List<Text> {
+  claim if result.is_empty() { is_well_worded(clue, answers, details) }
+
   words = clue.words()
   var problems = List<Text>()
   if clue_words.split_length(words) is some((before, length)) {
@@ -222,6 +283,10 @@ fn wording_problems(
 
 // Adds each of `more` that isn't there yet.
 fn add_new(edit problems: List<Text>, more: [Text]) {
+  claim every problem: Text {
+    problems.has(problem) == ((old problems).has(problem) or more.has(problem))
+  }
+
   var seen = Set.of(problems)
   for problem in more {
     if seen.add(problem) { problems.push(problem) }

@@ -31,6 +31,14 @@ spec fn is_sound(
     and clues.are_matched(crossword.clues, answers)
 }
 
+// A disagreement with the grid that's found without proofreading.
+spec fn is_plain_fault(fault: Fault, crossword: Crossword, grid: Grid) -> Bool {
+  checks.size_faults(crossword).has(fault)
+    or checks.number_faults(crossword, grid.numbers()).has(fault)
+    or checks.solution_faults(crossword, grid).has(fault)
+    or clues.is_plain_fault(fault, crossword, grid.answers())
+}
+
 pub fn check(source: [u8], should_proofread: Bool = false) -> Report fails ipuz.Refusal {
   // Every file that can be read is checked against its own grid, and no fault is lost or added.
   claim if ipuz.read(source) returns read {
@@ -40,11 +48,30 @@ pub fn check(source: [u8], should_proofread: Bool = false) -> Report fails ipuz.
     fails
   }
 
+  // Proofreading only adds to the faults.
+  claim if succeeds and ipuz.read(source) returns read {
+    every fault: Fault {
+      if read.faults.has(fault) or is_plain_fault(fault, read.crossword, read.crossword.grid()) {
+        result.faults.has(fault)
+      } else {
+        should_proofread or not result.faults.has(fault)
+      }
+    }
+  }
+
   // A file only passes if it's sound.
   claim if succeeds and result.faults.is_empty() and ipuz.read(source) returns read {
     own = read.crossword.grid()
     read.faults.is_empty()
       and is_sound(read.crossword, own, own.numbers(), clues.index_by_entry(own.answers()))
+  }
+
+  // A file only passes proofreading if its clues' lengths fit and their mentions are in the grid.
+  claim if should_proofread
+      and succeeds
+      and result.faults.is_empty()
+      and ipuz.read(source) returns read {
+    clues.are_well_worded(read.crossword, read.crossword.grid().answers())
   }
 
   // A sound file passes, if its clues give no answer, enumeration or cells, which could be wrong.
@@ -81,6 +108,15 @@ pub fn check(source: [u8], should_proofread: Bool = false) -> Report fails ipuz.
   }
 }
 
+// A file has every fault with the option that it has without.
+pub proof fn proofreading_keeps_faults(source: [u8]) {
+  claim if ipuz.read(source) returns _
+      and check(source, false) returns plain
+      and check(source, true) returns proofread {
+    every fault in plain.faults { proofread.faults.has(fault) }
+  }
+}
+
 fn disagreements(crossword: Crossword, grid: Grid, should_proofread: Bool) -> List<Fault> {
   // No check's findings are lost on the way to the verdict.
   claim every fault in checks.size_faults(crossword) { result.has(fault) }
@@ -92,6 +128,19 @@ fn disagreements(crossword: Crossword, grid: Grid, should_proofread: Bool) -> Li
 
   claim if result.is_empty() {
     is_sound(crossword, grid, grid.numbers(), clues.index_by_entry(grid.answers()))
+  }
+
+  claim if result.is_empty() and should_proofread {
+    clues.are_well_worded(crossword, grid.answers())
+  }
+
+  // Proofreading only adds to the faults.
+  claim every fault: Fault {
+    if is_plain_fault(fault, crossword, grid) {
+      result.has(fault)
+    } else {
+      should_proofread or not result.has(fault)
+    }
   }
 
   claim if not should_proofread
