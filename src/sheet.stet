@@ -14,17 +14,22 @@ data Item {
 } where parts.size > 0
 
 pub fn lines(crossword: Crossword, answers: [Answer]) -> List<Text> {
+  // No item is lost on the way to the sheet.
+  claim every item in items_of(crossword.clues, index_by_entry(answers)) {
+    result.has(item.line(spellings_of(index_by_entry(answers), crossword)))
+  }
+
   by_entry = index_by_entry(answers)
-
-  // Each answer is spelled just once, since clues may name a long one any number of times.
-  var spellings = Map<Entry, Text>()
-  for entry, answer in by_entry { spellings[entry] = spelling_of(answer, crossword) }
-
+  spellings = spellings_of(by_entry, crossword)
   items = items_of(crossword.clues, by_entry).sorted_by(item => item.parts[0].number)
   section(:across, items, spellings) + section(:down, items, spellings)
 }
 
 fn section(direction: Direction, items: [Item], spellings: Map<Entry, Text>) -> List<Text> {
+  claim every item in items {
+    if item.parts[0].direction == direction { result.has(item.line(spellings)) }
+  }
+
   var listed = List<Text>()
   for item in items {
     if item.parts[0].direction != direction { continue }
@@ -45,6 +50,17 @@ fn Item.line(self, spellings: Map<Entry, Text>) -> Text {
 
 // The clues in the file's order, and then the answers that have none of their own.
 fn items_of(clues: [Clue], answers: Map<Entry, Answer>) -> List<Item> {
+  // Each clue comes just once, beside its own answer.
+  claim result.size >= clues.size
+  claim every index, clue in clues {
+    result[index] == item_of(clue, answers) and result[index].parts[0] == clue.entry
+  }
+
+  claim every item in result[clues.size..] { not clues.any(clue => clue.entry == item.parts[0]) }
+
+  // No answer is left out.
+  claim every entry, _ in answers { result.any(item => item.parts[0] == entry) }
+
   var items = clues.map(clue => item_of(clue, answers))
   var continued_from = Map<Entry, Entry>()
   for item in items {
@@ -77,6 +93,16 @@ fn item_of(clue: Clue, answers: Map<Entry, Answer>) -> Item {
     words: if clue.is_blank { "(blank)" } else { words },
     cited: Set.of(mentioned + referenced).keys(),
   }
+}
+
+// Each answer is spelled just once, since clues may name a long one any number of times.
+fn spellings_of(answers: Map<Entry, Answer>, crossword: Crossword) -> Map<Entry, Text> {
+  claim every entry: Entry { result.has(entry) == answers.has(entry) }
+  claim every entry, answer in answers { result[entry] == spelling_of(answer, crossword) }
+
+  var spellings = Map<Entry, Text>()
+  for entry, answer in answers { spellings[entry] = spelling_of(answer, crossword) }
+  spellings
 }
 
 fn spelling_of(answer: Answer, crossword: Crossword) -> Text {
