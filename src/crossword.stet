@@ -38,7 +38,7 @@ pub data Clue {
   entry: Entry,
   continued: List<Link>,   // The further answers that it's the clue for.
   references: List<Link>,  // The answers that it only mentions.
-  html: Text,
+  html: Text,              // It's empty if it would show nothing.
   has_image: Bool,
   is_blank: Bool,
   answer: Text?,

@@ -43,7 +43,8 @@ fn Reader.read_clue(edit self, node: Node, direction: Direction, place: Str) -> 
   }
 
   var html = scalar(text) else ""
-  if is_invisible(html) { html.clear() }
+  shows_nothing = clue_html.is_blank(html)
+  if shows_nothing { html.clear() }
   has_image = not is_blank(node.at("image"))
   Clue {
     place,
@@ -52,7 +53,7 @@ fn Reader.read_clue(edit self, node: Node, direction: Direction, place: Str) -> 
     references: @read_links(node.at("references"), place),
     html,
     has_image,
-    is_blank: clue_html.is_blank(html) and not has_image,
+    is_blank: shows_nothing and not has_image,
     answer: @read_optional_text(node.at("answer"), "an answer in {place}"),
     enumeration: @read_enumeration(node.at("enumeration"), place),
     cells: @read_coordinates(node.at("cells"), place),
