@@ -1,8 +1,7 @@
 # Notes
 
 ## Open questions
-- **Is "( 3 )" a length?** Here it isn't, since commas, hyphens, apostrophes and spaces may only come between two numbers. That also keeps "('75)" from being one.
-- **Should an invisible character inside a length or a mention be ignored?** The ticket only removes them at the ends of the words, so "19-&shy;Down" isn't a mention, though the solver sees one.
+- **Should six or more alike faults about squares' numbers be said once too?** Here they aren't, though "Say a repeated fault once" makes no such exception. Six squares that each say "is numbered 9, but no answer begins here" would leave five with no position, against rule 3 and SPEC.md. The drawing can't stand in: it shows the right numbers and not the file's, and in a draft nearly every square has a "!". If a "!" is enough, rule 3 has to say so.
 
 ## Rules that must always hold
 1. No answer runs through a block, a void or a bar, whichever neighbor declares the bar, and none stops short of one or of the edge.
@@ -16,9 +15,12 @@
 9. A puzzle never passes with a clue that shows the solver nothing. README.md says what counts as showing.
 10. With `--proofread`, a puzzle never passes with a length that doesn't fit or a mention of an answer that isn't in the grid, and it keeps every fault that it has without the option.
 11. The proof sheet leaves out no answer, and has each numbered clue just once, beside its own answer.
+12. The faults that are listed, and those counted as "more like it", add up to the number on the first line.
+13. A fault is only left off the list if one with the same words is on it.
 
 ## Other rules
 - Rows and columns count from 1 at the top left. Faults with no square come first, and the rest follow in reading order.
+- Faults' words are compared as they're printed, so two that differ only in what was cut from a quoted value, or in a character that's shown as "�", are alike. The count of the others has commas, as the first line's has: "(and 1,199 more like it)".
 - A number and the same digits in a string mean the same, except that only a number is compared with a mark by its value. A text with nothing visible in it, such as spaces or control characters, is empty.
 - "0" in the solution is empty, as 0 is. A puzzle that needs the digit has to set `empty` to something else.
 - A value that's exactly a mark is that mark, even if it's also a miswriting of the other. A mark that has spaces at its own ends has to be written exactly. Where the `charset` has "?", " ?" is the value "?", without its space.
