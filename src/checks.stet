@@ -85,7 +85,7 @@ pub fn number_faults(crossword: Crossword, numbers: Map<Position, Int>) -> List<
 
       at = Position { row, column }
       if number_problem(cell.label, numbers.get(at)) is some(message) {
-        faults.push(Fault { at, message })
+        faults.push(Fault { at, message, is_misnumbering: true })
       }
     }
   }

@@ -1,10 +1,15 @@
 // What's wrong with a puzzle, in the editor's words.
 import json
+import printf
 import unicode
 import ./grid { Position }
 
 // `at` is none if the fault has no square.
-pub data Fault { at: Position? = none, message: Text }
+pub data Fault {
+  at: Position? = none,
+  message: Text,
+  is_misnumbering: Bool = false,  // The square's number in the file is wrong, missing or needless.
+}
 
 pub fn Fault.line(self) -> Text {
   if @at is some(at) { "{at}: {@message}" } else { @message }
@@ -13,6 +18,48 @@ pub fn Fault.line(self) -> Text {
 // Those with no square come first, and then the rest in reading order.
 pub fn in_reading_order(faults: [Fault]) -> List<Fault> {
   faults.sorted_by(fault => if fault.at is some(at) { (at.row, at.column) } else { (-1, -1) })
+}
+
+// This many alike faults, or more, are said once.
+const min_to_fold = 6
+
+// A fault on the list, and how many that are like it were left off.
+pub data Listed { fault: Fault, others: Size = 0 }
+
+pub fn Listed.line(self) -> Text {
+  line = @fault.line()
+  if @others == 0 { line } else { "{line} (and {@others.with_commas()} more like it)" }
+}
+
+// A misnumbered square is always reported by its position, since the drawing doesn't show the
+// file's numbers.
+fn Fault.can_fold(self) -> Bool { @at is not none and not @is_misnumbering }
+
+// What's printed after the position.
+fn Fault.words(self) -> Text { printf.replace_control_chars(@message) }
+
+// The faults in the same order, with just the first of each large set that's alike.
+pub fn fold_repeats(faults: [Fault]) -> List<Listed> {
+  var counts = Map<Text, Int>()
+  for fault in faults {
+    if fault.can_fold() { counts.increment(fault.words()) }
+  }
+
+  var listed = List<Listed>()
+  var firsts = Map<Text, Size>()  // Where each large set is on the list.
+  for fault in faults {
+    words = fault.words()
+    if not fault.can_fold() or counts[words] < min_to_fold {
+      listed.push(Listed { fault })
+    } else if firsts.get(words) is some(first) {
+      listed[first].others += 1
+    } else {
+      firsts[words] = listed.size
+      listed.push(Listed { fault })
+    }
+  }
+
+  listed
 }
 
 const max_excerpt_graphemes = 40

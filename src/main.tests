@@ -557,3 +557,215 @@ test "a linked clue's length is that of all its answers" with scenarios {
       == CommandResult { exit_code: 1, stdout: "{expected}\n" }
   })
 }
+
+const ring_clues = """
+  "Across": [[1, "Pet"], [3, "Grief"]], "Down": [[1, "Dairy animal"], [2, "Digit"]]
+  """
+
+test "a fault that's repeated is said once, and every square is still marked" with scenarios {
+  solution = `[["?", "?", "?"], ["?", "#", "?"], ["?", "?", "?"]]`
+  expected = """
+    8 faults:
+      row 1, column 1: has no solution (and 7 more like it)
+
+        1   2   3
+      ┌───┬───┬───┐
+      │1! │!  │2! │
+    1 │ ? │ ? │ ? │
+      ├───┼───┼───┤
+      │!  │███│!  │
+    2 │ ? │███│ ? │
+      ├───┼───┼───┤
+      │3! │!  │!  │
+    3 │ ? │ ? │ ? │
+      └───┴───┴───┘
+    ? no solution   ! fault
+    """
+  with_tool(() => {
+    expect run_ring("", ring_clues, solution)
+      == CommandResult { exit_code: 1, stdout: "{expected}\n" }
+  })
+}
+
+test "five alike faults are listed one by one" with scenarios {
+  solution = `[["C", "A", "T"], ["?", "#", "?"], ["?", "?", "?"]]`
+  expected = """
+    5 faults:
+      row 2, column 1: has no solution
+      row 2, column 3: has no solution
+      row 3, column 1: has no solution
+      row 3, column 2: has no solution
+      row 3, column 3: has no solution
+
+        1   2   3
+      ┌───┬───┬───┐
+      │1  │   │2  │
+    1 │ C │ A │ T │
+      ├───┼───┼───┤
+      │!  │███│!  │
+    2 │ ? │███│ ? │
+      ├───┼───┼───┤
+      │3! │!  │!  │
+    3 │ ? │ ? │ ? │
+      └───┴───┴───┘
+    ? no solution   ! fault
+    """
+  with_tool(() => {
+    expect run_ring("", ring_clues, solution)
+      == CommandResult { exit_code: 1, stdout: "{expected}\n" }
+  })
+}
+
+test "six alike faults are said in the first one's place, among the others" with scenarios {
+  members = """
+    "puzzle": [[1, 0, 2], [0, "#", 0], [4, 0, 0]],
+    "solution": [["C", "?", "T"], ["?", "#", "?"], ["?", "?", "?"]],
+    "clues": \{"Across": [[1, ""], [3, "Grief"]],
+      "Down": [[1, "Dairy animal"]]}
+    """
+  expected = """
+    9 faults:
+      row 1, column 1: the clue for 1 Across is blank
+      row 1, column 2: has no solution (and 5 more like it)
+      row 1, column 3: 2 Down has no clue
+      row 3, column 1: is numbered 4, but should be 3
+
+        1   2   3
+      ┌───┬───┬───┐
+      │1! │!  │2! │
+    1 │ C │ ? │ T │
+      ├───┼───┼───┤
+      │!  │███│!  │
+    2 │ ? │███│ ? │
+      ├───┼───┼───┤
+      │3! │!  │!  │
+    3 │ ? │ ? │ ? │
+      └───┴───┴───┘
+    ? no solution   ! fault
+    """
+  with_tool(() => {
+    expect run_command("-", input: file_of(3, 3, members))
+      == CommandResult { exit_code: 1, stdout: "{expected}\n" }
+  })
+}
+
+test "each set of alike faults is counted by itself" with scenarios {
+  members = """
+    "puzzle": [[1, 0, 2, 0, 3], [0, "#", 0, "#", 0], [4, 0, 0, 0, 0]],
+    "solution": [["#", "?", "#", "?", "#"], ["?", "#", "?", "#", "?"], ["#", "?", "#", "#", "?"]],
+    "clues": \{"Across": [[1, "Top"], [4, "Bottom"]],
+      "Down": [[1, "Left"], [2, "Middle"], [3, "Right"]]}
+    """
+  expected = """
+    13 faults:
+      row 1, column 1: is playable in the puzzle, but a block in the solution (and 5 more like it)
+      row 1, column 2: has no solution (and 6 more like it)
+
+        1   2   3   4   5
+      ┌───┬───┬───┬───┬───┐
+      │1! │!  │2! │!  │3! │
+    1 │ ? │ ? │ ? │ ? │ ? │
+      ├───┼───┼───┼───┼───┤
+      │!  │███│!  │███│!  │
+    2 │ ? │███│ ? │███│ ? │
+      ├───┼───┼───┼───┼───┤
+      │4! │!  │!  │!  │!  │
+    3 │ ? │ ? │ ? │ ? │ ? │
+      └───┴───┴───┴───┴───┘
+    ? no solution   ! fault
+    """
+  with_tool(() => {
+    expect run_command("-", input: file_of(5, 3, members))
+      == CommandResult { exit_code: 1, stdout: "{expected}\n" }
+  })
+}
+
+test "faults that only begin with the same words aren't alike" with scenarios {
+  solution = """
+    [[\{"Across": "C"}, "?", \{"Across": "T"}], ["?", "#", "?"], [\{"Across": "W"}, "?", "E"]]
+    """
+  expected = """
+    7 faults:
+      row 1, column 1: has no solution for its down answer
+      row 1, column 2: has no solution
+      row 1, column 3: has no solution for its down answer
+      row 2, column 1: has no solution
+      row 2, column 3: has no solution
+      row 3, column 1: has no solution for its down answer
+      row 3, column 2: has no solution
+
+        1   2   3
+      ┌───┬───┬───┐
+      │1! │!  │2! │
+    1 │C→ │ ? │T→ │
+      ├───┼───┼───┤
+      │!  │███│!  │
+    2 │ ? │███│ ? │
+      ├───┼───┼───┤
+      │3! │!  │   │
+    3 │W→ │ ? │ E │
+      └───┴───┴───┘
+    ? no solution   ! fault
+    """
+  with_tool(() => {
+    expect run_ring("", ring_clues, solution)
+      == CommandResult { exit_code: 1, stdout: "{expected}\n" }
+  })
+}
+
+test "a repeated fault is said once with --proofread too" with scenarios {
+  clues = """
+    "Across": [[1, "Pet (3)"], [3, "See 9-Down (3)"]],
+    "Down": [[1, "Dairy animal (3)"], [2, "Digit (3)"]]
+    """
+  solution = `[["C", "?", "?"], ["O", "#", "?"], ["?", "?", "?"]]`
+  expected = """
+    7 faults:
+      row 1, column 2: has no solution (and 5 more like it)
+      row 3, column 1: the clue for 3 Across refers to 9 Down, which isn't in the grid
+
+        1   2   3
+      ┌───┬───┬───┐
+      │1  │!  │2! │
+    1 │ C │ ? │ ? │
+      ├───┼───┼───┤
+      │   │███│!  │
+    2 │ O │███│ ? │
+      ├───┼───┼───┤
+      │3! │!  │!  │
+    3 │ ? │ ? │ ? │
+      └───┴───┴───┘
+    ? no solution   ! fault
+
+    Across:
+      1 C??: Pet (3)
+      3 ???: See 9-Down (3)
+    Down:
+      1 CO?: Dairy animal (3)
+      2 ???: Digit (3)
+    """
+  with_tool(() => {
+    expect run_ring("--proofread", clues, solution)
+      == CommandResult { exit_code: 1, stdout: "{expected}\n" }
+  })
+}
+
+test "every misnumbered square is listed, however many are alike" with scenarios {
+  members = """
+    "puzzle": [[1, 9, 9, 9, 9, 9, 9]], "solution": [["?", "?", "?", "?", "?", "?", "?"]],
+    "clues": \{"Across": [[1, "Pet"]]}
+    """
+  expected = """
+    13 faults:
+      row 1, column 1: has no solution (and 6 more like it)
+      row 1, column 2: is numbered 9, but no answer begins here
+      row 1, column 3: is numbered 9, but no answer begins here
+      row 1, column 4: is numbered 9, but no answer begins here
+      row 1, column 5: is numbered 9, but no answer begins here
+      row 1, column 6: is numbered 9, but no answer begins here
+      row 1, column 7: is numbered 9, but no answer begins here
+    """
+  with_tool(() => {
+    expect run_command("-", input: file_of(7, 1, members)).stdout.cut_text("\n\n").0 == expected
+  })
+}

@@ -1,5 +1,6 @@
-// A slow and plain version of the spec's numbering, for tests to compare with. It calls none of
-// the program's code: it cuts each row and column into runs, and then sorts their first squares.
+// A slow and plain version of the spec's numbering and its list of faults, for tests to compare
+// with. It calls none of the program's code: it cuts each row and column into runs, and then sorts
+// their first squares.
 
 pub type Kind = white | also_white | white_again | block | void  // Most squares are white.
 pub type Bar = no_bar | still_no_bar | top | right | bottom | left | all_round
@@ -67,4 +68,31 @@ pub table bar_letters(bar: Bar) -> Str {
 pub fn Sketch.rows(self, cell: fn(Int, Int) -> Text) -> Text {
   rows = List.filled_by(@height, row => List.filled_by(@width, column => cell(row, column)))
   "[{rows.map(row => "[{row.join(", ")}]").join(", ")}]"
+}
+
+// The words after a fault's position, if it has one and isn't about the square's number.
+fn repeatable_words(line: Str) -> Str? {
+  (position, some(words)) = line.cut_text(": ") else return none
+  if not (position.starts_with("row ") and position.contains(", column ")) { return none }
+  if ["is numbered", "is labeled", "has no number"].any(start => words.starts_with(start)) {
+    return none
+  }
+
+  words
+}
+
+// The list that's printed, given a line for each fault. Every line is compared with every other.
+pub fn said_once(lines: [Text]) -> List<Text> {
+  var listed = List<Text>()
+  for index, line in lines {
+    words = repeatable_words(line)
+    alike = lines.count(other => words is not none and repeatable_words(other) == words)
+    if alike <= 5 {
+      listed.push(line)
+    } else if not lines[..index].any(earlier => repeatable_words(earlier) == words) {
+      listed.push("{line} (and {alike - 1} more like it)")
+    }
+  }
+
+  listed
 }

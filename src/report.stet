@@ -190,7 +190,8 @@ fn add_line(edit text: Text, line: Str) {
 
 fn Report.fault_lines(self) -> List<Text> {
   if @faults.is_empty() { return ["No faults."] }
-  ["{@faults.size.with_noun("fault", "faults")}:"] + @faults.map(fault => "  {fault.line()}")
+  ["{@faults.size.with_noun("fault", "faults")}:"]
+    + faults.fold_repeats(@faults).map(listed => "  {listed.line()}")
 }
 
 fn Report.unchecked_lines(self) -> List<Text> {

@@ -119,11 +119,12 @@ test "each mistake is reported at its square, and nothing else is" (draft: Draft
   checked = check(draft.file())
   expect checked.faults.map(fault => copy fault.line().cut(':').0) == expected
 
-  // What's printed is a count, a line for each fault, a blank line and the picture.
+  // What's printed is a count, the list of faults, a blank line and the picture.
   text = checked.text()
   printed = text.lines().map(line => copy line)
-  expect printed[1..=expected.size] == checked.faults.map(fault => "  {fault.line()}")
-  expect printed[expected.size + 2..] == checked.picture
+  listed = model.said_once(checked.faults.map(fault => fault.line()))
+  expect printed[1..=listed.size] == listed.map(line => "  {line}")
+  expect printed[listed.size + 2..] == checked.picture
 }
 
 test "the drawing marks just the squares that have a fault, whichever check found it" {
