@@ -3,6 +3,7 @@
 # take long or print far more than it holds.
 import json
 import os
+import re
 import subprocess
 import time
 
@@ -18,6 +19,13 @@ def check(name, width, height, fields, first_line, seconds=60, options=()):
     assert run.returncode == (0 if first_line == "No faults." else 1), (name, run.stderr)
     assert run.stdout.split(b"\n", 1)[0].decode() == first_line, (name, run.stdout[:200])
     assert len(run.stdout) < 100 * len(source), name
+
+    # The faults that are listed, and those that are counted, add up to the first line's number.
+    listed = run.stdout.split(b"\n\n", 1)[0].decode().split("\n")[1:]
+    counted = [re.search(r" \(and ([\d,]+) more like it\)$", line) for line in listed]
+    total = len(listed) + sum(int(match[1].replace(",", "")) for match in counted if match)
+    assert first_line.split()[0] == (f"{total:,}" if total else "No"), (name, total)
+    return listed
 
 
 def open_grid(side):
@@ -57,7 +65,21 @@ check("a long answer", 100000, 1, one_row(100000, [{"number": 1, "clue": "a", "a
 check("many clues for one answer", 500, 1, one_row(500, [{"number": 1, "clue": "a", "answer": "A" * 500}] * 500), "1 fault:")
 
 unfilled = {**open_grid(500), "solution": [["?", " 0", 0.0, "# "] * 125] * 500}
-check("a placeholder in every square", 500, 500, unfilled, "250,000 faults:")
+listed = check("a placeholder in every square", 500, 500, unfilled, "250,000 faults:")
+assert listed == [
+    "  row 1, column 1: has no solution (and 187,499 more like it)",
+    "  row 1, column 4: is playable in the puzzle, but a block in the solution (and 62,499 more like it)",
+], listed[:3]
+
+# Each of 50,000 undefined styles is on five squares or six, which are far apart.
+for copies, lines in [(5, 250000), (6, 50000)]:
+    styled = {
+        "puzzle": [[{"cell": "#", "style": f"s{n}"} for n in range(50000)]] * copies,
+        "solution": [["#"] * 50000] * copies,
+    }
+    listed = check(f"many sets of {copies} alike faults", 50000, copies, styled, f"{50000 * copies:,} faults:", seconds=20)
+    assert len(listed) == lines, len(listed)
+
 numbered = {**one_row(100000, [[1, "a"]], 1.5), "block": "1.5" + "0" * 10**6 + "1"}
 check("many numbers and a huge mark", 100000, 1, numbered, "No faults.", seconds=20)
 
