@@ -72,7 +72,7 @@ pub fn number_faults(crossword: Crossword, numbers: Map<Position, Int>) -> List<
     reports(result, at) == is_misnumbered(crossword, numbers, at)
   }
 
-  claim every fault in result { fault.at is not none }
+  claim every fault in result { fault.at is not none and fault.is_misnumbering }
 
   var faults = List<Fault>()
   for row, cells in crossword.cells {

@@ -38,16 +38,84 @@ fn Fault.can_fold(self) -> Bool { @at is not none and not @is_misnumbering }
 // What's printed after the position.
 fn Fault.words(self) -> Text { printf.replace_control_chars(@message) }
 
+// The fault is at a square, isn't about its number, and is printed with these words.
+spec fn repeats(fault: Fault, words: Str) -> Bool {
+  fault.at is not none and not fault.is_misnumbering and fault.words() == words
+}
+
+// How many faults are like this one, counting itself, or 0 if it can't be like any.
+spec fn alike_count(faults: [Fault], fault: Fault) -> Int {
+  if repeats(fault, fault.words()) {
+    faults.count(other => repeats(other, fault.words()))
+  } else {
+    0
+  }
+}
+
 // The faults in the same order, with just the first of each large set that's alike.
 pub fn fold_repeats(faults: [Fault]) -> List<Listed> {
+  // Those that are listed, and those that are counted, add up to all of them.
+  claim result.sum(entry => 1 + entry.others) == faults.size
+
+  // A fault is only left off if one with the same words is listed.
+  claim every fault in faults {
+    any entry in result { entry.fault.words() == fault.words() }
+  }
+
+  // Five or fewer are all listed, as is each fault with no square and each misnumbering.
+  claim every fault in faults {
+    if alike_count(faults, fault) <= 5 { result.has(Listed { fault, others: 0 }) }
+  }
+
+  // Nothing is made up, and one of six or more counts all the others that are like it.
+  claim every entry in result {
+    alike = alike_count(faults, entry.fault)
+    faults.has(entry.fault) and entry.others == if alike >= 6 { alike - 1 } else { 0 }
+  }
+
   var counts = Map<Text, Int>()
-  for fault in faults {
+  for done, fault in faults {
+    invariant every words: Text {
+      (counts.get(words) else 0) == faults[..done].count(other => repeats(other, words))
+    }
+
     if fault.can_fold() { counts.increment(fault.words()) }
   }
 
   var listed = List<Listed>()
   var firsts = Map<Text, Size>()  // Where each large set is on the list.
-  for fault in faults {
+  for done, fault in faults {
+    invariant listed.sum(entry => 1 + entry.others) == done
+    invariant every words, first in firsts {
+      first < listed.size
+        and repeats(listed[first].fault, words)
+        and (counts.get(words) else 0) >= 6
+        and 1 + listed[first].others == faults[..done].count(other => repeats(other, words))
+    }
+
+    invariant every words: Text {
+      if (counts.get(words) else 0) >= 6 and not firsts.has(words) {
+        faults[..done].count(other => repeats(other, words)) == 0
+      }
+    }
+
+    invariant every index, entry in listed {
+      faults.has(entry.fault)
+        and if alike_count(faults, entry.fault) >= 6 {
+          firsts.get(entry.fault.words()) == index
+        } else {
+          entry.others == 0
+        }
+    }
+
+    invariant every earlier in faults[..done] {
+      if alike_count(faults, earlier) >= 6 {
+        firsts.has(earlier.words())
+      } else {
+        listed.has(Listed { fault: earlier, others: 0 })
+      }
+    }
+
     words = fault.words()
     if not fault.can_fold() or counts[words] < min_to_fold {
       listed.push(Listed { fault })

@@ -95,6 +95,15 @@ pub fn check(source: [u8], should_proofread: Bool = false) -> Report fails ipuz.
     }
   }
 
+  // A wrong number's fault is marked as one, so that it's never left off the list.
+  claim if succeeds and ipuz.read(source) returns read {
+    every at: Position {
+      if checks.is_misnumbered(read.crossword, read.crossword.grid().numbers(), at) {
+        any fault in result.faults { fault.at == at and fault.is_misnumbering }
+      }
+    }
+  }
+
   reading = ipuz.read(source)
   crossword = reading.crossword
   grid = crossword.grid()
@@ -114,6 +123,17 @@ pub proof fn proofreading_keeps_faults(source: [u8]) {
       and check(source, false) returns plain
       and check(source, true) returns proofread {
     every fault in plain.faults { proofread.faults.has(fault) }
+  }
+}
+
+// However many faults are alike, a misnumbered square is on the list by its position.
+pub proof fn misnumbered_squares_are_listed(source: [u8], should_proofread: Bool, at: Position) {
+  claim if ipuz.read(source) returns read
+      and check(source, should_proofread) returns checked
+      and checks.is_misnumbered(read.crossword, read.crossword.grid().numbers(), at) {
+    any listed in faults.fold_repeats(checked.faults) {
+      listed.fault.at == at and listed.fault.is_misnumbering
+    }
   }
 }
 
@@ -153,6 +173,12 @@ fn disagreements(crossword: Crossword, grid: Grid, should_proofread: Bool) -> Li
     if checks.is_misnumbered(crossword, grid.numbers(), at)
         or (crossword.solution is not none and checks.is_unsolved(crossword, grid, at)) {
       checks.reports(result, at)
+    }
+  }
+
+  claim every at: Position {
+    if checks.is_misnumbered(crossword, grid.numbers(), at) {
+      any fault in result { fault.at == at and fault.is_misnumbering }
     }
   }
 
