@@ -90,7 +90,7 @@ pub fn said_once(lines: [Text]) -> List<Text> {
     if alike <= 5 {
       listed.push(line)
     } else if not lines[..index].any(earlier => repeatable_words(earlier) == words) {
-      listed.push("{line} (and {alike - 1} more like it)")
+      listed.push("{line} (and {(alike - 1).with_commas()} more like it)")
     }
   }
 
