@@ -29,3 +29,37 @@ I saw each of these. None counts as a bug, since README.md or NOTES.md gives it,
 - Answers, given values and enumerations in a dozen scripts, linked clues, styles on blocks and voids, wide characters and emoji, and clues that resemble lengths, mentions or HTML.
 - Files that are cut short, doubled, wrapped, deeply nested, in UTF-16 or Latin-1, or that hold another puzzle in a clue. Links, pipes, odd file names, a closed or full output, and the program's own report as input.
 - Grids of 500 by 500, a column of 200,000 squares, 200,000 styles or references, and a clue of 100 MB. Each took under a second.
+
+## 2027-01-06, second review, at dd75e7c
+The code is the same as above, so I looked elsewhere: mostly at linked clues, refusals and the command line. One small bug. I found no crash and no slow input.
+
+### Bug: NEW YORK NEW YORK gets a false fault if its parts are given by number
+Input, with or without `--proofread`:
+
+    {"version": "http://ipuz.org/v2", "kind": ["http://ipuz.org/crossword#1"],
+     "dimensions": {"width": 8, "height": 1}, "puzzle": [[1, 0, 0, "#", 2, 0, 0, 0]],
+     "solution": [["N", "E", "W", "#", "Y", "O", "R", "K"]],
+     "clues": {"Across": [{"numbers": [1, 2, 1, 2], "clue": "Sinatra song"}]}}
+
+**The right answer** is "No faults." and exit code 0, with `1 NEW YORK NEW YORK` on the sheet. NOTES.md says that "A clue may name an answer twice, as NEW YORK NEW YORK needs", which the owner settled in a ticket. It also says that a number that one field repeats is two parts, and that a further number "runs the clue's own way if there's such an answer". Its one exception is "1/1". If that's meant for any return to a clue's first number, then this is a gap and not a bug, and NOTES.md should say that its own example needs directions.
+
+**The program** exits with 1, and says `clue 1 in the Across list is for 1 Down, which isn't in the grid`, though the file names no Down answer. The sheet has `1 NEW YORK (not in the grid) YORK`. The `number` "1/2/1/2" does the same. The clue does pass if `continued` gives each part's direction, and so does `"numbers": [1, 2, 2]`.
+
+If the grid also has a 1 Down, NO, that has no clue, the file gets "No faults.", and the sheet has `1 NEW YORK NO YORK`.
+
+### Gaps for the owner to decide
+I saw each of these. None counts as a bug, since README.md or NOTES.md gives it, or an owner could want it.
+1. **Word breaks aren't checked, only their sum.** A clue with the `answer` "ICE CREAM", the `enumeration` "4,4" and the words "Treat (5,3)" passes `--proofread`. On three squares, the enumerations -3, "1.2" and "3,0" pass too.
+2. **Two clues may each continue in the other.** If 1 Across is "See 2" and 2 Across is "See 1", each with a `continued`, the file passes with no real clue for either.
+3. **A puzzle cell's unknown members are dropped without a word.** `{"cell": 0, "barred": "R"}`, with its bar outside `style`, passes and is drawn with no bar. It isn't named as not checked, though a misspelled member of a style is listed.
+4. **A clue's `label` is ignored.** `{"number": 1, "label": "7"}` passes, and the sheet says 1. A solver whose app shows labels would see 7.
+5. **An `answer` can't catch a wrong symbol in the grid.** "R%B" passes for R&B, "15" for 1.5, "12" for -12, and "A≠B" for A=B.
+6. **The digit 0 can vanish with no fault,** unless `empty` is set. The alternatives `["0", "O"]` are drawn as just O, and a given "0" on a square whose solution is O passes and isn't listed.
+7. **Damaged text passes as a solution:** "�", half of a surrogate pair, or an accent with no letter.
+8. **Some refusals don't say where to look.** `"Down": null` gets `"clues.*": is needed`, and a second Across list gets "has a duplicate key in an object", with no key or position.
+
+### What I tried
+- 3,000 random barred grids with linked clues, against a model of my own. The clues named their parts in five ways, and had right and wrong answers, enumerations, lengths and `cells` from 0 or 1, over rebuses, alternatives and values for each direction. All 13,523 faults matched.
+- 8,000 such files with up to four values swapped for wrong types, huge numbers or control characters. None crashed, or printed a control character in a report or a refusal.
+- Clues that repeat or circle back to an answer, two sets of clues, given values that nearly match, solutions such as 1e999999999 and -0, byte order marks with wrappers, and a dozen command lines.
+- Grids of 500 by 500 with `--proofread`, and with a style, alternatives or Hangul in every square. The worst took 2.4 seconds and about 340 MB, so README.md's "under a second" held only for the plain grid.
