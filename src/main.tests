@@ -769,3 +769,61 @@ test "every misnumbered square is listed, however many are alike" with scenarios
     expect run_command("-", input: file_of(7, 1, members)).stdout.cut_text("\n\n").0 == expected
   })
 }
+
+test "a clue that returns to its first number isn't the clue for the other answer" with scenarios {
+  members = """
+    "puzzle": [[1, 0, 0, "#", 2, 0, 0, 0], [0, "#", "#", "#", "#", "#", "#", "#"]],
+    "solution": [["N", "E", "W", "#", "Y", "O", "R", "K"],
+      ["O", "#", "#", "#", "#", "#", "#", "#"]],
+    "clues": \{"Across": [\{"numbers": [1, 2, 1, 2], "clue": "Sinatra song"}]}
+    """
+  expected = """
+    1 fault:
+      row 1, column 1: 1 Down has no clue
+
+        1   2   3   4   5   6   7   8
+      ┌───┬───┬───┬───┬───┬───┬───┬───┐
+      │1! │   │   │███│2  │   │   │   │
+    1 │ N │ E │ W │███│ Y │ O │ R │ K │
+      ├───┼───┼───┼───┼───┼───┼───┼───┤
+      │   │███│███│███│███│███│███│███│
+    2 │ O │███│███│███│███│███│███│███│
+      └───┴───┴───┴───┴───┴───┴───┴───┘
+    ! fault
+
+    Across:
+      1 NEW YORK NEW YORK: Sinatra song
+      2 YORK: (see 1 Across)
+    Down:
+      1 NO: (no clue)
+    """
+  with_tool(() => {
+    expect run_command("--proofread -", input: file_of(8, 2, members))
+      == CommandResult { exit_code: 1, stdout: "{expected}\n" }
+  })
+}
+
+test "a clue may return to its first number where only one answer begins" with scenarios {
+  members = """
+    "puzzle": [[1, 0, 0, "#", 2, 0, 0, 0]], "solution": [["N", "E", "W", "#", "Y", "O", "R", "K"]],
+    "clues": \{"Across": [
+      \{"number": "1/2/1/2", "clue": "Sinatra song (3,4,3,4)", "answer": "NEW YORK, NEW YORK"}]}
+    """
+  expected = """
+    No faults.
+
+        1   2   3   4   5   6   7   8
+      ┌───┬───┬───┬───┬───┬───┬───┬───┐
+      │1  │   │   │███│2  │   │   │   │
+    1 │ N │ E │ W │███│ Y │ O │ R │ K │
+      └───┴───┴───┴───┴───┴───┴───┴───┘
+
+    Across:
+      1 NEW YORK NEW YORK: Sinatra song (3,4,3,4)
+      2 YORK: (see 1 Across)
+    """
+  with_tool(() => {
+    expect run_command("--proofread -", input: file_of(8, 1, members))
+      == CommandResult { stdout: "{expected}\n" }
+  })
+}
