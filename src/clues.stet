@@ -5,8 +5,11 @@ import ./crossword { Clue, Crossword, Entry, Link }
 import ./faults { Fault }
 import ./grid { Answer, Position }
 
-// The one answer that a clue's further number stands for.
-spec fn further_entry(link: Link, clue: Clue, answers: Map<Entry, Answer>) -> Entry {
+// The one answer that a clue's further number stands for. Its second part has the index 0.
+spec fn further_entry(clue: Clue, index: Int, answers: Map<Entry, Answer>) -> Entry {
+  require 0 <= index < clue.continued.size
+
+  link = clue.continued[index]
   if link.direction is some(direction) { return Entry { number: link.number, direction } }
   across = Entry { number: link.number, direction: :across }
   down = Entry { number: link.number, direction: :down }
@@ -16,12 +19,13 @@ spec fn further_entry(link: Link, clue: Clue, answers: Map<Entry, Answer>) -> En
     (down, across)
   }
 
-  if own_way != clue.entry and answers.has(own_way) { own_way } else { other_way }
+  if index == 0 and own_way == clue.entry { return other_way }
+  if answers.has(own_way) { own_way } else { other_way }
 }
 
 spec fn is_continued(clues: [Clue], answers: Map<Entry, Answer>, entry: Entry) -> Bool {
   any clue in clues {
-    any link in clue.continued { further_entry(link, clue, answers) == entry }
+    any index in 0..clue.continued.size { further_entry(clue, index, answers) == entry }
   }
 }
 
@@ -40,7 +44,7 @@ spec fn can_be_mentioned(link: Link, answers: Map<Entry, Answer>) -> Bool {
 spec fn is_answered(clue: Clue, answers: Map<Entry, Answer>) -> Bool {
   not clue.is_blank
     and answers.has(clue.entry)
-    and (every link in clue.continued { answers.has(further_entry(link, clue, answers)) })
+    and (every index in 0..clue.continued.size { answers.has(further_entry(clue, index, answers)) })
     and every link in clue.references { can_be_mentioned(link, answers) }
 }
 
@@ -160,12 +164,15 @@ pub fn resolve(link: Link, clue: Clue, answers: Map<Entry, Answer>) -> Entry {
 }
 
 // A clue that continues in its own number, as in "1/1", is for both answers from that square.
-fn continuation(link: Link, clue: Clue, answers: Map<Entry, Answer>) -> Entry {
+fn continuation(clue: Clue, index: Size, answers: Map<Entry, Answer>) -> Entry {
+  require index < clue.continued.size
+
   // If the grid has no such answer, the direction only matters to the fault's wording.
-  claim if answers.has(result) or answers.has(further_entry(link, clue, answers)) {
-    result == further_entry(link, clue, answers)
+  claim if answers.has(result) or answers.has(further_entry(clue, index, answers)) {
+    result == further_entry(clue, index, answers)
   }
 
+  link = clue.continued[index]
   if link.direction is none and link.number == clue.entry.number {
     Entry { number: link.number, direction: clue.entry.direction.other() }
   } else {
@@ -175,7 +182,14 @@ fn continuation(link: Link, clue: Clue, answers: Map<Entry, Answer>) -> Entry {
 
 // All that a clue is for, in order, whether or not it's in the grid.
 pub fn entries_of(clue: Clue, answers: Map<Entry, Answer>) -> List<Entry> {
-  [clue.entry] + clue.continued.map(link => continuation(link, clue, answers))
+  // Of the grid's answers, it's for just those that it names.
+  claim result.size == 1 + clue.continued.size and result[0] == clue.entry
+  claim every index in 0..clue.continued.size {
+    named = further_entry(clue, index, answers)
+    if answers.has(named) or answers.has(result[1 + index]) { result[1 + index] == named }
+  }
+
+  [clue.entry] + List.filled_by(clue.continued.size, index => continuation(clue, index, answers))
 }
 
 // An answer needs exactly one clue of its own, but can do without if another clue continues in it.
@@ -193,16 +207,14 @@ fn unclued_answers(clues: [Clue], answers: Map<Entry, Answer>) -> List<Fault> {
     }
 
     counts.increment(clue.entry)
-    for links_done, link in clue.continued {
+    for links_done in 0..clue.continued.size {
       invariant every entry, _ in answers {
         continued.has(entry)
           == (is_continued(clues[..index], answers, entry)
-            or any done in clue.continued[..links_done] {
-              further_entry(done, clue, answers) == entry
-            })
+            or any done in 0..links_done { further_entry(clue, done, answers) == entry })
       }
 
-      continued.add(continuation(link, clue, answers))
+      continued.add(continuation(clue, links_done, answers))
     }
   }
 

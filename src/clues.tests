@@ -4,13 +4,15 @@ import ./samples { faults_in, file_of }
 // C A T
 // O # O
 // W O N
-fn faults_with(clues: Str) -> List<Text> {
-  faults_in(file_of(3, 3, """
+fn file_with(clues: Str) -> Text {
+  file_of(3, 3, """
     "puzzle": [[1, 0, 2], [0, "#", 0], [3, 0, 0]],
     "solution": [["C", "A", "T"], ["O", "#", "O"], ["W", "O", "N"]],
     "clues": {clues}
-    """))
+    """)
 }
+
+fn faults_with(clues: Str) -> List<Text> { faults_in(file_with(clues)) }
 
 // The same, with sound clues for everything but 1 Across.
 fn faults_with_first(clue: Str) -> List<Text> {
@@ -119,6 +121,41 @@ test "a clue for both answers from a square needs both to exist" {
     "row 1, column 3: clue 2 in the Down list is for 2 Across, which isn't in the grid",
     "row 3, column 1: clue 2 in the Across list is for 3 Down, which isn't in the grid",
   ]
+}
+
+// In the grid above, both answers begin at 1, only a Down one at 2 and only an Across one at 3.
+table answer_named(number: Int, heading: Str) -> Str {
+  1 | "Across" => "CAT"
+  1 | _        => "COW"
+  2 | _        => "TON"
+  _ | _        => "WON"
+}
+
+test "a linked clue is for just the answers that it names, and the others have no clue" {
+  (first, heading, other) =
+    each((1, "Across", "Down"), (1, "Down", "Across"), (2, "Down", ""), (3, "Across", ""))
+
+  // "2/2" and "3/3" are faults, as the last test shows.
+  second = each([1, 2, 3].filter(number => first == 1 or number != first))
+  numbers = [first, second, each(1..=3), each(1..=3)]
+  var named = numbers.map(number => copy answer_named(number, heading))
+  if second == first { named[1] = answer_named(first, other) }
+
+  links = numbers[1..].map(number => "\{\"number\": {number}}").join(", ")
+  for members in [
+    "\"numbers\": {numbers}",
+    "\"number\": \"{numbers.map(number => "{number}").join("/")}\"",
+    "\"number\": {first}, \"numbers\": {numbers}",
+    "\"number\": {first}, \"continued\": [{links}]",
+  ] {
+    file = file_with("\{\"{heading}\": [\{{members}, \"clue\": \"a\"}]}")
+    checked = report.check(file, should_proofread: true)
+    expect checked.sheet.has("  {first} {named.join(" ")}: a")
+    expect checked.faults.map(fault => fault.message)
+      == [(1, "Across"), (1, "Down"), (2, "Down"), (3, "Across")]
+        .filter(((number, way)) => not named.has(answer_named(number, way)))
+        .map(((number, way)) => "{number} {way} has no clue")
+  }
 }
 
 test "a mention with no direction may be of either answer, or the clue's own" {
