@@ -17,6 +17,7 @@
 11. The proof sheet leaves out no answer, and has each numbered clue just once, beside its own answer.
 12. The faults that are listed, and those counted as "more like it", add up to the number on the first line.
 13. A fault is only left off the list if one with the same words is on it.
+14. A clue never stands for an answer that it doesn't name.
 
 ## Other rules
 - Rows and columns count from 1 at the top left. Faults with no square come first, and the rest follow in reading order.
@@ -31,7 +32,7 @@
 - An answer has exactly one clue of its own, or none if another clue continues in it. A clue needs a text or an image.
 - A numeric reference in a clue is the Unicode character with that number, so "&#133;" is a control character and not an ellipsis. One with no ";", with a tag inside it, or whose number is no character is visible.
 - A clue that only a browser would hide isn't blank: `<!-- to do -->`, `&hairsp;` and an `<img>` with no source all pass. `</img>` isn't an image, so a clue of just that is blank. `</br>` is a space, as `<br>` is.
-- A further number with no direction, as in "1/5", runs the clue's own way if there's such an answer, and otherwise the other way. "1/1" is both answers from square 1, and a fault if only one begins there.
+- A further number with no direction, as in "1/5", runs the clue's own way if there's such an answer, and otherwise the other way. Only a second part that repeats the first number is different: "1/1" and "1/1/3" begin with both answers from square 1, and are a fault if only one begins there. An entry of `continued` that can't be read is a fault, and doesn't count as a part.
 - A linked clue may name its parts in `number`, `numbers` and `continued` at once. It begins where `number` does, and the rest are in the order of the last of those that names them all. A number that one field repeats is two parts.
 - A clue may name an answer twice, as NEW YORK NEW YORK needs. The answer's letters then count twice.
 - A reference with no direction may be to either answer with its number. If there are two, the proof sheet shows the one that runs the clue's own way.

@@ -163,7 +163,7 @@ pub fn resolve(link: Link, clue: Clue, answers: Map<Entry, Answer>) -> Entry {
   if answers.has(crossing) and not answers.has(along) { crossing } else { along }
 }
 
-// A clue that continues in its own number, as in "1/1", is for both answers from that square.
+// A second part that repeats the first number, as in "1/1", is the other answer from that square.
 fn continuation(clue: Clue, index: Size, answers: Map<Entry, Answer>) -> Entry {
   require index < clue.continued.size
 
@@ -173,7 +173,7 @@ fn continuation(clue: Clue, index: Size, answers: Map<Entry, Answer>) -> Entry {
   }
 
   link = clue.continued[index]
-  if link.direction is none and link.number == clue.entry.number {
+  if index == 0 and link.direction is none and link.number == clue.entry.number {
     Entry { number: link.number, direction: clue.entry.direction.other() }
   } else {
     resolve(link, clue, answers)

@@ -89,7 +89,8 @@ for piece, first_line in [("<i> &#160;&shy;</i>", "1 fault:"), ("<i", "No faults
 details = {"clue": "a", "answer": "A", "enumeration": "1", "cells": [[1, 1]]}
 repeated = {"number": 1, "continued": [{"number": 1, "direction": "Across"}] * 29999, **details}
 check("a clue that repeats a long answer", 30000, 1, one_row(30000, [repeated]), "3 faults:")
-check("a clue that repeats its number", 30000, 1, one_row(30000, [{"numbers": [1] * 30000, **details}]), "29,999 faults:")
+check("a clue that repeats its number", 30000, 1, one_row(30000, [{"numbers": [1] * 30000, **details}]), "1 fault:")
+check("a clue that repeats a wrong number", 30000, 1, one_row(30000, [{"numbers": [1] + [9] * 29999, **details}]), "29,999 faults:")
 
 heading = "Across:a" + "\u0301" * 20000
 check("a heading of one huge letter", 2, 1, {**one_row(2, []), "clues": {heading: [[9, "a"]] * 5000}}, "5,001 faults:")
