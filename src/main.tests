@@ -827,3 +827,35 @@ test "a clue may return to its first number where only one answer begins" with s
       == CommandResult { stdout: "{expected}\n" }
   })
 }
+
+test "an enumeration is checked if a word processor typed it" with scenarios {
+  clues = """
+    "Across": [
+      \{"number": 1, "clue": "Pet", "enumeration": "3–4"},
+      \{"number": 3, "clue": "Grief", "enumeration": "1’5"}],
+    "Down": [
+      \{"number": 1, "clue": "Dairy animal", "enumeration": "1\u{2011}2"},
+      \{"number": 2, "clue": "Digit", "enumeration": "1,\u{a0}2"}]
+    """
+  expected = """
+    2 faults:
+      row 1, column 1: the clue for 1 Across is enumerated "3–4", but has 3 squares
+      row 3, column 1: the clue for 3 Across is enumerated "1’5", but has 3 squares
+
+        1   2   3
+      ┌───┬───┬───┐
+      │1! │   │2  │
+    1 │ C │ A │ T │
+      ├───┼───┼───┤
+      │   │███│   │
+    2 │ O │███│ O │
+      ├───┼───┼───┤
+      │3! │   │   │
+    3 │ W │ O │ E │
+      └───┴───┴───┘
+    ! fault
+    """
+  with_tool(() => {
+    expect run_ring("", clues) == CommandResult { exit_code: 1, stdout: "{expected}\n" }
+  })
+}
