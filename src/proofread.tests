@@ -1,5 +1,7 @@
 // Checks whole files with the option to proofread them.
 import json
+import ./clue_html
+import ./clue_words
 import ./report
 import ./samples { faults_in, file_of }
 
@@ -51,6 +53,32 @@ test "a length gets just the faults that an enumeration does" {
     expect messages_in(file_with_first(as_length, solution)) == expected
     expect messages_in(file_with_first(as_both, solution)) == expected
   }
+}
+
+fn file_enumerated(enumeration: Str) -> Text {
+  file_with_first("\"clue\": \"Pet\", \"enumeration\": {json.quote(enumeration)}")
+}
+
+test "whatever may come between a length's numbers is as good in an enumeration" {
+  separators = List.filled_by(0x10000, code => Char.of(u32(code))).filter_map(c => c).filter(c => {
+    words = clue_html.words("(1{c}2)", has_image: false)
+    clue_words.split_length(words) is some((_, length)) and length.lengths == [1, 2]
+  })
+
+  // A comma, 4 hyphens, 2 apostrophes and Unicode's 25 kinds of white space.
+  expect separators.size == 32
+  for c in separators {
+    right = report.check(file_enumerated("1{c}2"))
+    expect right.faults == [] and right.unchecked == []
+    expect messages_in(file_enumerated("1{c}5"))
+      == ["the clue for 1 Across is enumerated {json.quote("1{c}5")}, but has 3 squares"]
+  }
+}
+
+test "an enumeration with any other character outside ASCII is named as not checked" {
+  checked = report.check(file_enumerated(each("1—5", "1‘5", "1\u{ad}5", "1,٥", "7, 2 слова", "–")))
+  expect checked.faults == []
+  expect checked.unchecked == ["the enumeration in clue 1 in the Across list"]
 }
 
 test "a length is checked even if the clue has an enumeration" {
