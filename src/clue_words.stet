@@ -22,10 +22,13 @@ Mention is Shown {
 
 fn is_hyphen(c: Char) -> Bool { c is '-' | '\u{2010}' | '\u{2011}' | '–' }
 
+// What may come between the numbers of a length, and so of an `enumeration`.
+pub fn separates_numbers(c: Char) -> Bool { c.is_space() or is_hyphen(c) or c is ',' | '\'' | '’' }
+
 // The length that the words end with, as "(3, 4-2)" is, and the words before it.
 pub fn split_length(words: Str) -> (Str, Enumeration)? {
   (before, some(inside)) = (try words.strip_suffix(")")).cut_last('(') else return none
-  pieces = unicode.split_where(inside, c => is_hyphen(c) or c is ',' | '\'' | '’' | ' ')
+  pieces = unicode.split_where(inside, c => separates_numbers(c))
   if (try pieces.first()).is_empty() or (try pieces.last()).is_empty() { return none }
 
   var lengths = List<Int>()

@@ -4,7 +4,9 @@ part ipuz_clues, ipuz_solution, ipuz_styles
 
 import decimal { Unbounded }
 import json { Node }
+import unicode
 import ./clue_html
+import ./clue_words
 import ./crossword { Cell, Clue, Crossword, Entry, Enumeration, Link, Solution }
 import ./faults { Fault, excerpt, quoted }
 import ./grid { Direction, Position, Sides }

@@ -148,11 +148,15 @@ fn Reader.read_optional_text(edit self, node: Node, what: Str) -> Text? {
   if is_blank(node) { none } else { scalar(node) }
 }
 
-const non_digits = ascii_set_where(c => c is not '0'..='9')
+// Unlike a length, an enumeration may have any ASCII around its numbers, as in "(3/4)".
+fn is_enumeration_separator(c: Char) -> Bool {
+  clue_words.separates_numbers(c) or (Int(c) < 128 and not c.is_digit())
+}
 
 fn Reader.read_enumeration(edit self, node: Node, place: Str) -> Enumeration? {
   text = try @read_optional_text(node, "an enumeration in {place}")
-  numbers = text.split_in(non_digits).filter(digits => not digits.is_empty())
+  pieces = unicode.split_where(text, c => is_enumeration_separator(c))
+  numbers = pieces.filter(digits => not digits.is_empty())
   lengths = numbers.filter_map(digits => digits.parse_digits(10))
 
   // One such as "7, 2 words" can't simply be added up.
