@@ -859,3 +859,82 @@ test "an enumeration is checked if a word processor typed it" with scenarios {
     expect run_ring("", clues) == CommandResult { exit_code: 1, stdout: "{expected}\n" }
   })
 }
+
+test "an enumeration and a length have to break where the answer's words do" with scenarios {
+  members = """
+    "puzzle": [[1, 0, 0, 0, 0, 0, 0, 0]], "solution": [["I", "C", "E", "C", "R", "E", "A", "M"]],
+    "clues": \{"Across": [
+      \{"number": 1, "clue": "Treat (5,3)", "answer": "ICE CREAM", "enumeration": "4,4"}]}
+    """
+  expected = """
+    2 faults:
+      row 1, column 1: the clue for 1 Across is enumerated "4,4", but gives the answer "ICE CREAM"
+      row 1, column 1: the clue for 1 Across is enumerated "5,3", but gives the answer "ICE CREAM"
+
+        1   2   3   4   5   6   7   8
+      ┌───┬───┬───┬───┬───┬───┬───┬───┐
+      │1! │   │   │   │   │   │   │   │
+    1 │ I │ C │ E │ C │ R │ E │ A │ M │
+      └───┴───┴───┴───┴───┴───┴───┴───┘
+    ! fault
+
+    Across:
+      1 ICECREAM: Treat (5,3)
+    """
+  with_tool(() => {
+    expect run_command("--proofread -", input: file_of(8, 1, members))
+      == CommandResult { exit_code: 1, stdout: "{expected}\n" }
+  })
+}
+
+test "word breaks are only checked if there's a number for each word" with scenarios {
+  blocks = `["#", "#", "#", "#", "#", "#", "#", "#"]`
+  members = """
+    "puzzle": [
+      [1, 0, 0, 0, 0, 0, 0, 0], {blocks}, [2, 0, 0, 0, 0, 0, 0, 0], {blocks},
+      [3, 0, 0, 0, 0, 0, 0, 0], {blocks}, [4, 0, 0, 0, 0, 0, 0, 0]],
+    "solution": [
+      ["I", "C", "E", "C", "R", "E", "A", "M"], {blocks},
+      ["I", "C", "E", "C", "R", "E", "A", "M"], {blocks},
+      ["C", "A", "T", "S", "E", "Y", "E", "S"], {blocks},
+      ["O", "N", "E", "S", "I", "D", "E", "D"]],
+    "clues": \{"Across": [
+      \{"number": 1, "clue": "A clue (7,1)", "answer": "ICE CREAM", "enumeration": "8"},
+      \{"number": 2, "clue": "A clue (7,1)", "answer": "ICECREAM", "enumeration": "4,4"},
+      \{"number": 3, "clue": "A clue (7,1)", "answer": "CAT'S EYES", "enumeration": "4-4"},
+      \{"number": 4, "clue": "A clue (7,1)", "answer": "ONE-SIDED", "enumeration": "5-3"}]}
+    """
+  expected = """
+    1 fault:
+      row 7, column 1: the clue for 4 Across is enumerated "5-3", but gives the answer "ONE-SIDED"
+
+        1   2   3   4   5   6   7   8
+      ┌───┬───┬───┬───┬───┬───┬───┬───┐
+      │1  │   │   │   │   │   │   │   │
+    1 │ I │ C │ E │ C │ R │ E │ A │ M │
+      ├───┼───┼───┼───┼───┼───┼───┼───┤
+      │███│███│███│███│███│███│███│███│
+    2 │███│███│███│███│███│███│███│███│
+      ├───┼───┼───┼───┼───┼───┼───┼───┤
+      │2  │   │   │   │   │   │   │   │
+    3 │ I │ C │ E │ C │ R │ E │ A │ M │
+      ├───┼───┼───┼───┼───┼───┼───┼───┤
+      │███│███│███│███│███│███│███│███│
+    4 │███│███│███│███│███│███│███│███│
+      ├───┼───┼───┼───┼───┼───┼───┼───┤
+      │3  │   │   │   │   │   │   │   │
+    5 │ C │ A │ T │ S │ E │ Y │ E │ S │
+      ├───┼───┼───┼───┼───┼───┼───┼───┤
+      │███│███│███│███│███│███│███│███│
+    6 │███│███│███│███│███│███│███│███│
+      ├───┼───┼───┼───┼───┼───┼───┼───┤
+      │4! │   │   │   │   │   │   │   │
+    7 │ O │ N │ E │ S │ I │ D │ E │ D │
+      └───┴───┴───┴───┴───┴───┴───┴───┘
+    ! fault
+    """
+  with_tool(() => {
+    expect run_command("-", input: file_of(8, 7, members))
+      == CommandResult { exit_code: 1, stdout: "{expected}\n" }
+  })
+}
