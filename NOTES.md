@@ -40,6 +40,7 @@
 - A clue's `answer` is compared without case, spaces, punctuation or accents. A vowel sign, as in Hindi or Thai, and a Japanese voicing mark aren't accents. A given value is compared without case, but by no language's own rules, so a Turkish ı isn't I.
 - An enumeration may count either squares or letters, where a square holds several. The letters may be those of any choice of alternatives.
 - An `enumeration` may also have any ASCII but a letter around its numbers, as in "(3/4)". One with any other character that a length can't have, such as an em dash or ‘, is named as not checked.
+- For word breaks, a letter that's compared as two, such as ß, counts as two. So breaks go unchecked where the grid has it in one square. A Hangul syllable, or a letter with its vowel sign or voicing mark, counts as one.
 - If its squares' alternatives let an answer's length vary by over 100 letters, a clue's `answer` or `enumeration` is a fault that says it can't be checked.
 - A clue's `cells` are a column and then a row. They count from 0 if most of the file's do, and otherwise from 1. A linked clue may list all of its squares, or just its first answer's.
 - The numbers of a length or a mention are in the digits 0 to 9, but a letter or digit of any script that touches a mention spoils it. An apostrophe may be ' or ’, and "and" and "or" may be in any case. "17-23-Across" is two mentions. A number that's too large for any grid is still a mention.

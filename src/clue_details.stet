@@ -1,6 +1,7 @@
 // Compares what a clue says of its answer, by `answer`, `enumeration` and `cells`, with the grid.
 import text_search
 import unicode
+import ./clue_words
 import ./crossword { Clue, Crossword, Entry, Enumeration }
 import ./faults { quoted }
 import ./grid { Answer }
@@ -90,24 +91,44 @@ pub fn Checker.letter_problems(
   }
 
   var found = List<Text>()
-  if answer is some(given) and not @can_spell(parts, given) {
+  answer_fits = answer is some(given) and @can_spell(parts, given)
+  if answer is some(given) and not answer_fits {
     spelled = parts.map(part => quoted(@spellings[part].text)).join(" and ")
     found.push("the clue for {entry} gives the answer {quoted(given)}, but the grid has {spelled}")
   }
 
   // Where a square holds several letters, setters count either the squares or the letters.
   if enumeration is some(given) {
-    total = given.lengths.sum(length => i128(length))
+    total = total_of(given.lengths)
     squares = square_count(parts)
     if total != squares and not @can_count(parts, total) {
       found.push(
         "the clue for {entry} is enumerated {quoted(given.text)}, but has {squares} squares"
+      )
+    } else if answer_fits and answer is some(words) and breaks_differ(words, given.lengths) {
+      found.push(
+        "the clue for {entry} is enumerated {quoted(given.text)}, but gives the answer {quoted(words)}"
       )
     }
   }
 
   found
 }
+
+// Whether these lengths share out an answer's characters among its words, but wrongly. Any others,
+// such as "8" for ICE CREAM or a count of a rebus's squares, aren't guessed at.
+fn breaks_differ(answer: Str, lengths: [Int]) -> Bool {
+  counts = word_lengths(answer)
+  counts.size == lengths.size and total_of(counts) == total_of(lengths) and counts != lengths
+}
+
+// Words are counted as they're compared with the grid, so here ß is two characters.
+fn word_lengths(answer: Str) -> List<Int> {
+  words = unicode.split_where(answer, c => c.is_space() or clue_words.is_hyphen(c))
+  words.map(word => unicode.grapheme_count(letters_of(word))).filter(count => count > 0)
+}
+
+fn total_of(lengths: [Int]) -> i128 { lengths.sum(length => i128(length)) }
 
 fn square_count(parts: [Answer]) -> i128 { parts.sum(part => i128(part.length)) }
 

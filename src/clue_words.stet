@@ -20,7 +20,7 @@ Mention is Shown {
   }
 }
 
-fn is_hyphen(c: Char) -> Bool { c is '-' | '\u{2010}' | '\u{2011}' | '–' }
+pub fn is_hyphen(c: Char) -> Bool { c is '-' | '\u{2010}' | '\u{2011}' | '–' }
 
 // What may come between the numbers of a length, and so of an `enumeration`.
 pub fn separates_numbers(c: Char) -> Bool { c.is_space() or is_hyphen(c) or c is ',' | '\'' | '’' }

@@ -266,7 +266,7 @@ fn missing_reference(clue: Clue, name: Str) -> Text {
   "the clue for {clue.entry} refers to {name}, which isn't in the grid"
 }
 
-// What proofreading finds in a clue's words.
+// What proofreading finds in a clue's words. It may repeat some of `clue_problems`.
 fn wording_problems(
   clue: Clue,
   answers: Map<Entry, Answer>,
@@ -280,7 +280,7 @@ fn wording_problems(
     entries = entries_of(clue, answers)
     if entries.all(entry => answers.has(entry)) {
       parts = entries.map(entry => answers[entry])
-      problems += details.letter_problems(clue.entry, parts, none, length)
+      problems += details.letter_problems(clue.entry, parts, clue.answer, length)
     }
 
     if before.is_empty() { problems.push("the clue for {clue.entry} has only a length") }

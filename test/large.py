@@ -144,6 +144,10 @@ shared = "".join(f"{n}-, " for n in range(2, 200002)) + "1-Across"
 proofread("many wrong mentions", 2, 1, one_row(2, [[1, shared]]), "200,000 faults:")
 proofread("a huge length", 2, 1, one_row(2, [[1, "a (" + "1," * 10**6 + "1)"]]), "1 fault:")
 
+# Only the last of 100,000 word breaks is in the wrong place.
+broken = {"number": 1, "answer": "A " * 10**5 + "AA", "enumeration": "1–" * 99999 + "2–1", "clue": "a (" + "1," * 99999 + "2,1)"}
+proofread("many words", 10**5 + 2, 1, one_row(10**5 + 2, [broken]), "2 faults:")
+
 # However long an answer is, and however often it's named, the sheet stays short.
 for fill, squares in {**fills, "one huge letter": ["A" + "\u0301" * 10**5, "A"]}.items():
     grid = {"puzzle": [[1, 0, "#", 2] + [0] * (len(squares) - 1)], "solution": [["A", "A", "#"] + squares]}
