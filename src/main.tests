@@ -938,3 +938,41 @@ test "word breaks are only checked if there's a number for each word" with scena
       == CommandResult { exit_code: 1, stdout: "{expected}\n" }
   })
 }
+
+test "a dash or a quotation mark that's written as HTML is read" with scenarios {
+  clues = """
+    "Across": [[1, "See 9&ndash;Down"], [3, "Grief (1&rsquo;5)"]],
+    "Down": [
+      [1, "&ldquo;Moo&rdquo; sayer&mdash;not 1&ndash;Across (1&ndash;2)"],
+      [2, "Caf&eacute; digit, 9&amp;ndash;Down"]]
+    """
+  expected = """
+    2 faults:
+      row 1, column 1: the clue for 1 Across refers to 9 Down, which isn't in the grid
+      row 3, column 1: the clue for 3 Across is enumerated "1’5", but has 3 squares
+
+        1   2   3
+      ┌───┬───┬───┐
+      │1! │   │2  │
+    1 │ C │ A │ T │
+      ├───┼───┼───┤
+      │   │███│   │
+    2 │ O │███│ O │
+      ├───┼───┼───┤
+      │3! │   │   │
+    3 │ W │ O │ E │
+      └───┴───┴───┘
+    ! fault
+
+    Across:
+      1 CAT: See 9–Down
+      3 WOE: Grief (1’5)
+    Down:
+      1 COW: “Moo” sayer—not 1–Across (1–2)
+        1 Across: CAT
+      2 TOE: Caf&eacute; digit, 9&ndash;Down
+    """
+  with_tool(() => {
+    expect run_ring("--proofread", clues) == CommandResult { exit_code: 1, stdout: "{expected}\n" }
+  })
+}
