@@ -128,6 +128,33 @@ test "a mention doesn't link clues" {
     == [`the clue for 1 Across is enumerated "3,3", but has 3 squares`, "3 Across has no clue"]
 }
 
+fn report_for(text: Str) -> Text {
+  report.check(file_with_first("\"clue\": {json.quote(text)}"), should_proofread: true).text()
+}
+
+test "the report is the same however a dash, a quotation mark or a space is written" {
+  (name, c) = each(
+    ("hyphen", '\u{2010}'),
+    ("ndash", '\u{2013}'),
+    ("mdash", '\u{2014}'),
+    ("apos", '\u{27}'),
+    ("lsquo", '\u{2018}'),
+    ("rsquo", '\u{2019}'),
+    ("ldquo", '\u{201c}'),
+    ("rdquo", '\u{201d}'),
+    ("nbsp", '\u{a0}'),
+    ("ensp", '\u{2002}'),
+    ("emsp", '\u{2003}'),
+    ("thinsp", '\u{2009}'),
+  )
+  for text in ["~", "9~Down", "2~Down", "9~, 1~ or 2-Down", "a~9 Down~s", "a (3~4)", "(1~2)"] {
+    typed = report_for(text.replace("~", "{c}"))
+    for reference in ["&{name};", "&#{Int(c)};", "&#x{Int(c).hex(4)};"] {
+      expect report_for(text.replace("~", reference)) == typed
+    }
+  }
+}
+
 fn sheet_of(file: Str) -> List<Text> { report.check(file, should_proofread: true).sheet }
 
 test "the sheet ends the report, and a heading with no lines is left out" {
