@@ -97,6 +97,13 @@ table named_char(name: Str) -> Char? {
   "gt"     => '>'
   "quot"   => '"'
   "apos"   => '\''
+  "hyphen" => '\u{2010}'
+  "ndash"  => '–'
+  "mdash"  => '—'
+  "lsquo"  => '‘'
+  "rsquo"  => '’'
+  "ldquo"  => '“'
+  "rdquo"  => '”'
   "nbsp"   => '\u{a0}'
   "ensp"   => '\u{2002}'
   "emsp"   => '\u{2003}'
