@@ -649,7 +649,7 @@ test "six alike faults are said in the first one's place, among the others" with
   })
 }
 
-test "each set of alike faults is counted by itself" with scenarios {
+test "every block that's only in the solution is listed, however many there are" with scenarios {
   members = """
     "puzzle": [[1, 0, 2, 0, 3], [0, "#", 0, "#", 0], [4, 0, 0, 0, 0]],
     "solution": [["#", "?", "#", "?", "#"], ["?", "#", "?", "#", "?"], ["#", "?", "#", "#", "?"]],
@@ -658,8 +658,13 @@ test "each set of alike faults is counted by itself" with scenarios {
     """
   expected = """
     13 faults:
-      row 1, column 1: is playable in the puzzle, but a block in the solution (and 5 more like it)
+      row 1, column 1: is playable in the puzzle, but a block in the solution
       row 1, column 2: has no solution (and 6 more like it)
+      row 1, column 3: is playable in the puzzle, but a block in the solution
+      row 1, column 5: is playable in the puzzle, but a block in the solution
+      row 3, column 1: is playable in the puzzle, but a block in the solution
+      row 3, column 3: is playable in the puzzle, but a block in the solution
+      row 3, column 4: is playable in the puzzle, but a block in the solution
 
         1   2   3   4   5
       ┌───┬───┬───┬───┬───┐
@@ -974,5 +979,49 @@ test "a dash or a quotation mark that's written as HTML is read" with scenarios 
     """
   with_tool(() => {
     expect run_ring("--proofread", clues) == CommandResult { exit_code: 1, stdout: "{expected}\n" }
+  })
+}
+
+test "every void that's only in the solution is listed, however many there are" with scenarios {
+  expected = """
+    12 faults:
+      row 1, column 1: is playable in the puzzle, but a void in the solution
+      row 1, column 2: has no solution (and 5 more like it)
+      row 1, column 3: is playable in the puzzle, but a void in the solution
+      row 1, column 5: is playable in the puzzle, but a void in the solution
+      row 1, column 7: is playable in the puzzle, but a void in the solution
+      row 1, column 9: is playable in the puzzle, but a void in the solution
+      row 1, column 11: is playable in the puzzle, but a void in the solution
+
+        1   2   3   4   5   6   7   8   9  10  11  12  13
+      ┌───┬───┬───┬───┬───┬───┬───┬───┬───┬───┬───┬───┬───┐
+      │1! │!  │!  │!  │!  │!  │!  │!  │!  │!  │!  │!  │   │
+    1 │ ? │ ? │ ? │ ? │ ? │ ? │ ? │ ? │ ? │ ? │ ? │ ? │ A │
+      └───┴───┴───┴───┴───┴───┴───┴───┴───┴───┴───┴───┴───┘
+    ? no solution   ! fault
+    """
+  with_tool(() => {
+    expect run_row(13, `[null, "", null, "", null, "", null, "", null, "", null, "", "A"]`)
+      == CommandResult { exit_code: 1, stdout: "{expected}\n" }
+  })
+}
+
+test "the grids' other disagreements are said once, and each set is counted by itself"
+    with scenarios {
+  cells = `"#", null, "#", `.repeat(6) + "\"#\", 1, 0, 0, 0, 0, 0"
+  values = `"A", "A", null, `.repeat(6) + "null"
+  members = """
+    "puzzle": [[{cells}]], "solution": [[{values}]], "clues": \{"Across": [[1, "Pet"]]}
+    """
+  expected = """
+    26 faults:
+      row 1 of the solution has 19 squares, but the width is 25
+      row 1, column 1: is a block in the puzzle, but playable in the solution (and 5 more like it)
+      row 1, column 2: is a void in the puzzle, but playable in the solution (and 5 more like it)
+      row 1, column 3: is a block in the puzzle, but a void in the solution (and 6 more like it)
+      row 1, column 20: is playable in the puzzle, but missing from the solution (and 5 more like it)
+    """
+  with_tool(() => {
+    expect run_command("-", input: file_of(25, 1, members)).stdout.cut_text("\n\n").0 == expected
   })
 }
