@@ -147,6 +147,22 @@ pub spec fn is_unsolved(crossword: Crossword, grid: Grid, at: Position) -> Bool 
   is_in_puzzle(crossword, at) and not is_solved(crossword, grid, at)
 }
 
+// The square is playable in the puzzle, but a block or a void in the solution.
+pub spec fn has_misplaced_gap(crossword: Crossword, at: Position) -> Bool {
+  rows = crossword.solution else return false
+  is_in_puzzle(crossword, at)
+    and crossword.cells[at.row][at.column].kind == :playable
+    and at.row < rows.size
+    and at.column < rows[at.row].size
+    and rows[at.row][at.column].kind != :playable
+}
+
+pub spec fn reports_misplaced_gap(fault: Fault, at: Position) -> Bool {
+  fault.at == at
+    and (fault.message == "is playable in the puzzle, but a block in the solution"
+      or fault.message == "is playable in the puzzle, but a void in the solution")
+}
+
 spec fn has_letter(crossword: Crossword, answer: Answer, offset: Int) -> Bool {
   rows = crossword.solution else return false
   start = answer.start

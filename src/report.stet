@@ -137,6 +137,17 @@ pub proof fn misnumbered_squares_are_listed(source: [u8], should_proofread: Bool
   }
 }
 
+// So is a playable square that's a block or a void in the solution.
+pub proof fn misplaced_gaps_are_listed(source: [u8], should_proofread: Bool, at: Position) {
+  claim if ipuz.read(source) returns read
+      and check(source, should_proofread) returns checked
+      and checks.has_misplaced_gap(read.crossword, at) {
+    any listed in faults.fold_repeats(checked.faults) {
+      checks.reports_misplaced_gap(listed.fault, at)
+    }
+  }
+}
+
 fn disagreements(crossword: Crossword, grid: Grid, should_proofread: Bool) -> List<Fault> {
   // No check's findings are lost on the way to the verdict.
   claim every fault in checks.size_faults(crossword) { result.has(fault) }
