@@ -1,7 +1,7 @@
 # Notes
 
 ## Open questions
-- **Should six or more alike faults about squares' numbers be said once too?** Here they aren't, though "Say a repeated fault once" makes no such exception. Six squares that each say "is numbered 9, but no answer begins here" would leave five with no position, against rule 3 and SPEC.md. The drawing can't stand in: it shows the right numbers and not the file's, and in a draft nearly every square has a "!". If a "!" is enough, rule 3 has to say so.
+None.
 
 ## Rules that must always hold
 1. No answer runs through a block, a void or a bar, whichever neighbor declares the bar, and none stops short of one or of the edge.
@@ -19,10 +19,12 @@
 13. A fault is only left off the list if one with the same words is on it.
 14. A clue never stands for an answer that it doesn't name.
 15. Whether an enumeration, a length or a mention passes doesn't depend on which of README.md's ways its hyphens, apostrophes and spaces are written.
+16. Every playable square that's a block or a void in the solution is reported by its position.
 
 ## Other rules
 - Rows and columns count from 1 at the top left. Faults with no square come first, and the rest follow in reading order.
 - Faults' words are compared as they're printed, so two that differ only in what was cut from a quoted value, or in a character that's shown as "�", are alike. The count of the others has commas, as the first line's has: "(and 1,199 more like it)".
+- A square that's missing from a short row of the solution isn't a void there, so six or more of those are said once. So are squares that are a block or a void in the puzzle, but something else in the solution.
 - A number and the same digits in a string mean the same, except that only a number is compared with a mark by its value. A text with nothing visible in it, such as spaces or control characters, is empty.
 - "0" in the solution is empty, as 0 is. A puzzle that needs the digit has to set `empty` to something else.
 - A value that's exactly a mark is that mark, even if it's also a miswriting of the other. A mark that has spaces at its own ends has to be written exactly. Where the `charset` has "?", " ?" is the value "?", without its space.

@@ -72,7 +72,7 @@ pub fn number_faults(crossword: Crossword, numbers: Map<Position, Int>) -> List<
     reports(result, at) == is_misnumbered(crossword, numbers, at)
   }
 
-  claim every fault in result { fault.at is not none and fault.is_misnumbering }
+  claim every fault in result { fault.at is not none and fault.topic == :misnumbering }
 
   var faults = List<Fault>()
   for row, cells in crossword.cells {
@@ -85,7 +85,7 @@ pub fn number_faults(crossword: Crossword, numbers: Map<Position, Int>) -> List<
 
       at = Position { row, column }
       if number_problem(cell.label, numbers.get(at)) is some(message) {
-        faults.push(Fault { at, message, is_misnumbering: true })
+        faults.push(Fault { at, message, topic: :misnumbering })
       }
     }
   }
@@ -163,6 +163,13 @@ pub spec fn reports_misplaced_gap(fault: Fault, at: Position) -> Bool {
       or fault.message == "is playable in the puzzle, but a void in the solution")
 }
 
+// One of the faults reports it, with the topic that keeps it on the list.
+pub spec fn marks_misplaced_gap(faults: [Fault], at: Position) -> Bool {
+  any fault in faults {
+    reports_misplaced_gap(fault, at) and fault.topic == :misplaced_gap
+  }
+}
+
 spec fn has_letter(crossword: Crossword, answer: Answer, offset: Int) -> Bool {
   rows = crossword.solution else return false
   start = answer.start
@@ -195,6 +202,10 @@ pub fn solution_faults(crossword: Crossword, grid: Grid) -> List<Fault> {
       and every fault in result { fault.at is not none }
   }
 
+  claim every at: Position {
+    if has_misplaced_gap(crossword, at) { marks_misplaced_gap(result, at) }
+  }
+
   if crossword.solution is none { return [Fault { message: "the file has no solution grid" }] }
   var faults = List<Fault>()
   for row, cells in crossword.cells {
@@ -204,9 +215,17 @@ pub fn solution_faults(crossword: Crossword, grid: Grid) -> List<Fault> {
           == (is_read_before(at, Position { row, column }) and is_unsolved(crossword, grid, at))
       }
 
+      invariant every at: Position {
+        if is_read_before(at, Position { row, column }) and has_misplaced_gap(crossword, at) {
+          marks_misplaced_gap(faults, at)
+        }
+      }
+
       at = Position { row, column }
-      if solution_problem(cell, crossword.solution_at(at), grid, at) is some(message) {
-        faults.push(Fault { at, message })
+      solution = crossword.solution_at(at)
+      if solution_problem(cell, solution, grid, at) is some(message) {
+        is_gap = cell.kind == :playable and solution is some(found) and found.kind != :playable
+        faults.push(Fault { at, message, topic: if is_gap { :misplaced_gap } else { :other } })
       }
     }
   }

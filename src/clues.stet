@@ -86,7 +86,7 @@ pub spec fn is_plain_fault(fault: Fault, crossword: Crossword, answers: [Answer]
   details = clue_details.Checker(crossword, by_entry)
   unclued_answers(crossword.clues, by_entry).has(fault) or any clue in crossword.clues {
     fault.at == squares.get(clue.entry.number)
-      and not fault.is_misnumbering
+      and fault.topic == :other
       and clue_problems(clue, by_entry, details).has(fault.message)
   }
 }
@@ -142,7 +142,7 @@ fn faults_of(
   claim every fault: Fault {
     result.has(fault)
       == (fault.at == at
-        and not fault.is_misnumbering
+        and fault.topic == :other
         and (clue_problems(clue, answers, details).has(fault.message)
           or (should_proofread and wording_problems(clue, answers, details).has(fault.message))))
   }

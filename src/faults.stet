@@ -4,12 +4,13 @@ import printf
 import unicode
 import ./grid { Position }
 
+pub type Topic =
+  | misnumbering   // The square's number in the file is wrong, missing or needless.
+  | misplaced_gap  // It's playable in the puzzle, but a block or a void in the solution.
+  | other
+
 // `at` is none if the fault has no square.
-pub data Fault {
-  at: Position? = none,
-  message: Text,
-  is_misnumbering: Bool = false,  // The square's number in the file is wrong, missing or needless.
-}
+pub data Fault { at: Position? = none, message: Text, topic: Topic = :other }
 
 pub fn Fault.line(self) -> Text {
   if @at is some(at) { "{at}: {@message}" } else { @message }
@@ -31,16 +32,16 @@ pub fn Listed.line(self) -> Text {
   if @others == 0 { line } else { "{line} (and {@others.with_commas()} more like it)" }
 }
 
-// A misnumbered square is always reported by its position, since the drawing doesn't show the
-// file's numbers.
-fn Fault.can_fold(self) -> Bool { @at is not none and not @is_misnumbering }
+// A misnumbering or a misplaced gap is always reported by its position, since the drawing shows
+// neither the file's numbers nor the solution's blocks and voids.
+fn Fault.can_fold(self) -> Bool { @at is not none and @topic == :other }
 
 // What's printed after the position.
 fn Fault.words(self) -> Text { printf.replace_control_chars(@message) }
 
-// The fault is at a square, isn't about its number, and is printed with these words.
+// The fault is at a square, isn't about its number or a gap, and is printed with these words.
 spec fn repeats(fault: Fault, words: Str) -> Bool {
-  fault.at is not none and not fault.is_misnumbering and fault.words() == words
+  fault.at is not none and fault.topic == :other and fault.words() == words
 }
 
 // How many faults are like this one, counting itself, or 0 if it can't be like any.
@@ -62,7 +63,7 @@ pub fn fold_repeats(faults: [Fault]) -> List<Listed> {
     any entry in result { entry.fault.words() == fault.words() }
   }
 
-  // Five or fewer are all listed, as is each fault with no square and each misnumbering.
+  // Five or fewer are all listed, as is each misnumbering, misplaced gap and fault with no square.
   claim every fault in faults {
     if alike_count(faults, fault) <= 5 { result.has(Listed { fault, others: 0 }) }
   }

@@ -19,7 +19,7 @@ fn Wording.fault(self, column: Column) -> Fault {
   match self {
     :unsolved => Fault { at, message: "has no solution" }
     :unsolved_down => Fault { at, message: "has no solution for its down answer" }
-    :misnumbered => Fault { at, message: "is numbered 9", is_misnumbering: true }
+    :misnumbered => Fault { at, message: "is numbered 9", topic: :misnumbering }
     :unsolved_with_no_square => Fault { message: "has no solution" }
   }
 }

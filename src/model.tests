@@ -70,15 +70,18 @@ pub fn Sketch.rows(self, cell: fn(Int, Int) -> Text) -> Text {
   "[{rows.map(row => "[{row.join(", ")}]").join(", ")}]"
 }
 
-// The words after a fault's position, if it has one and isn't about the square's number.
+// The words after a fault's position, if it has one and isn't of a kind that's always listed.
 fn repeatable_words(line: Str) -> Str? {
   (position, some(words)) = line.cut_text(": ") else return none
   if not (position.starts_with("row ") and position.contains(", column ")) { return none }
-  if ["is numbered", "is labeled", "has no number"].any(start => words.starts_with(start)) {
-    return none
-  }
-
-  words
+  always_listed = [
+    "is numbered",
+    "is labeled",
+    "has no number",
+    "is playable in the puzzle, but a block in the solution",
+    "is playable in the puzzle, but a void in the solution",
+  ]
+  if always_listed.any(start => words.starts_with(start)) { none } else { words }
 }
 
 // The list that's printed, given a line for each fault. Every line is compared with every other.

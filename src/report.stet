@@ -99,7 +99,16 @@ pub fn check(source: [u8], should_proofread: Bool = false) -> Report fails ipuz.
   claim if succeeds and ipuz.read(source) returns read {
     every at: Position {
       if checks.is_misnumbered(read.crossword, read.crossword.grid().numbers(), at) {
-        any fault in result.faults { fault.at == at and fault.is_misnumbering }
+        any fault in result.faults { fault.at == at and fault.topic == :misnumbering }
+      }
+    }
+  }
+
+  // So is a misplaced gap's.
+  claim if succeeds and ipuz.read(source) returns read {
+    every at: Position {
+      if checks.has_misplaced_gap(read.crossword, at) {
+        checks.marks_misplaced_gap(result.faults, at)
       }
     }
   }
@@ -132,7 +141,7 @@ pub proof fn misnumbered_squares_are_listed(source: [u8], should_proofread: Bool
       and check(source, should_proofread) returns checked
       and checks.is_misnumbered(read.crossword, read.crossword.grid().numbers(), at) {
     any listed in faults.fold_repeats(checked.faults) {
-      listed.fault.at == at and listed.fault.is_misnumbering
+      listed.fault.at == at and listed.fault.topic == :misnumbering
     }
   }
 }
@@ -189,8 +198,12 @@ fn disagreements(crossword: Crossword, grid: Grid, should_proofread: Bool) -> Li
 
   claim every at: Position {
     if checks.is_misnumbered(crossword, grid.numbers(), at) {
-      any fault in result { fault.at == at and fault.is_misnumbering }
+      any fault in result { fault.at == at and fault.topic == :misnumbering }
     }
+  }
+
+  claim every at: Position {
+    if checks.has_misplaced_gap(crossword, at) { checks.marks_misplaced_gap(result, at) }
   }
 
   checks.size_faults(crossword)

@@ -66,9 +66,10 @@ check("many clues for one answer", 500, 1, one_row(500, [{"number": 1, "clue": "
 
 unfilled = {**open_grid(500), "solution": [["?", " 0", 0.0, "# "] * 125] * 500}
 listed = check("a placeholder in every square", 500, 500, unfilled, "250,000 faults:")
-assert listed == [
-    "  row 1, column 1: has no solution (and 187,499 more like it)",
-    "  row 1, column 4: is playable in the puzzle, but a block in the solution (and 62,499 more like it)",
+assert listed == ["  row 1, column 1: has no solution (and 187,499 more like it)"] + [
+    f"  row {row}, column {column}: is playable in the puzzle, but a block in the solution"
+    for row in range(1, 501)
+    for column in range(4, 501, 4)
 ], listed[:3]
 
 # Each of 50,000 undefined styles is on five squares or six, which are far apart.
