@@ -1,7 +1,7 @@
 # Notes
 
 ## Open questions
-None.
+- **Should an `enumeration` or an `answer` be read as HTML too?** Here only a clue's text is, and rule 15 is taken that way. So the `enumeration` "3&ndash;4" is named as not checked, "1&#8211;2" is three numbers, and the `answer` "ONE&ndash;SIDED" doesn't fit ONESIDED.
 
 ## Rules that must always hold
 1. No answer runs through a block, a void or a bar, whichever neighbor declares the bar, and none stops short of one or of the edge.
