@@ -53,24 +53,28 @@ pub spec fn are_matched(clues: [Clue], answers: Map<Entry, Answer>) -> Bool {
     and every clue in clues { is_answered(clue, answers) }
 }
 
-// Every answer that a clue's words mention is in the grid. If they end with a length, it fits, and
-// they have more than that.
+// If a clue's words end with a length, it fits, and they have more than that.
+spec fn has_right_length(
+  clue: Clue,
+  answers: Map<Entry, Answer>,
+  details: clue_details.Checker,
+) -> Bool {
+  (before, length) = clue_words.split_length(clue.words()) else return true
+  entries = entries_of(clue, answers)
+  not before.is_empty()
+    and (not (every entry in entries { answers.has(entry) })
+      or details.allows(entries.map(entry => answers[entry]), length.lengths))
+}
+
+// Every answer that its words mention is in the grid too.
 spec fn is_well_worded(
   clue: Clue,
   answers: Map<Entry, Answer>,
   details: clue_details.Checker,
 ) -> Bool {
-  (every mention in clue_words.mentions(clue.words()) {
+  has_right_length(clue, answers, details) and every mention in clue_words.mentions(clue.words()) {
     mention.entry() is some(entry) and answers.has(entry)
-  })
-    and if clue_words.split_length(clue.words()) is some((before, length)) {
-      entries = entries_of(clue, answers)
-      not before.is_empty()
-        and (not (every entry in entries { answers.has(entry) })
-          or details.allows(entries.map(entry => answers[entry]), length.lengths))
-    } else {
-      true
-    }
+  }
 }
 
 pub spec fn are_well_worded(crossword: Crossword, answers: [Answer]) -> Bool {
@@ -285,6 +289,8 @@ fn wording_problems(
 
     if before.is_empty() { problems.push("the clue for {clue.entry} has only a length") }
   }
+
+  prove if problems.is_empty() { has_right_length(clue, answers, details) }
 
   for mention in clue_words.mentions(words) {
     if not (mention.entry() is some(entry) and answers.has(entry)) {
