@@ -1,5 +1,5 @@
 import ./ipuz
-import ./samples { file_of }
+import ./helpers { file_of }
 
 fn crossword_of(width: Int, height: Int, members: Str) -> Crossword {
   ipuz.read(file_of(width, height, members)).crossword

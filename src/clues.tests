@@ -1,25 +1,9 @@
 import ./report
-import ./samples { faults_in, file_of }
+import ./helpers { faults_in, file_of, ring_file, ring_with_first, row_file }
 
-// C A T
-// O # O
-// W O N
-fn file_with(clues: Str) -> Text {
-  file_of(3, 3, """
-    "puzzle": [[1, 0, 2], [0, "#", 0], [3, 0, 0]],
-    "solution": [["C", "A", "T"], ["O", "#", "O"], ["W", "O", "N"]],
-    "clues": {clues}
-    """)
-}
+fn faults_with(clues: Str) -> List<Text> { faults_in(ring_file(clues)) }
 
-fn faults_with(clues: Str) -> List<Text> { faults_in(file_with(clues)) }
-
-// The same, with sound clues for everything but 1 Across.
-fn faults_with_first(clue: Str) -> List<Text> {
-  faults_with(
-    "\{\"Across\": [{clue}, [3, \"Came first\"]], \"Down\": [[1, \"Moo\"], [2, \"Weight\"]]}"
-  )
-}
+fn faults_with_first(clue: Str) -> List<Text> { faults_in(ring_with_first(clue)) }
 
 test "a clue may be a list or an object" {
   clue = each(
@@ -123,12 +107,12 @@ test "a clue for both answers from a square needs both to exist" {
   ]
 }
 
-// In the grid above, both answers begin at 1, only a Down one at 2 and only an Across one at 3.
+// In the ring, both answers begin at 1, only a Down one at 2 and only an Across one at 3.
 table answer_named(number: Int, heading: Str) -> Str {
   1 | "Across" => "CAT"
   1 | _        => "COW"
-  2 | _        => "TON"
-  _ | _        => "WON"
+  2 | _        => "TOE"
+  _ | _        => "WOE"
 }
 
 test "a linked clue is for just the answers that it names, and the others have no clue" {
@@ -148,7 +132,7 @@ test "a linked clue is for just the answers that it names, and the others have n
     "\"number\": {first}, \"numbers\": {numbers}",
     "\"number\": {first}, \"continued\": [{links}]",
   ] {
-    file = file_with("\{\"{heading}\": [\{{members}, \"clue\": \"a\"}]}")
+    file = ring_file("\{\"{heading}\": [\{{members}, \"clue\": \"a\"}]}")
     checked = report.check(file, should_proofread: true)
     expect checked.sheet.has("  {first} {named.join(" ")}: a")
     expect checked.faults.map(fault => fault.message)
@@ -205,7 +189,7 @@ test "a clue's answer, enumeration and cells may agree with the grid" {
   members = each(
     `"answer": "c-a t!", "enumeration": "(1-1,1)", "cells": [[1, 1], [2, 1], [3, 1]]`,
     `"answer": "", "enumeration": 3, "cells": [[0, 0], [1, 0], [2, 0]]`,
-    `"numbers": [1, 3], "answer": "Cat won", "enumeration": "3,3", "cells": [[1, 1], [2, 1], [3, 1]]`,
+    `"numbers": [1, 3], "answer": "Cat woe", "enumeration": "3,3", "cells": [[1, 1], [2, 1], [3, 1]]`,
     `"numbers": [1, 2], "cells": [[1, 1], [2, 1], [3, 1], [3, 1], [3, 2], [3, 3]]`,
   )
   expect faults_with_details(members) == []
@@ -245,14 +229,11 @@ test "cells count from 1 if the clues are evenly split" {
 }
 
 test "a clue's cells are checked even if a square has no solution" {
-  expect faults_in(file_of(2, 1, """
-    "puzzle": [[1, 0]], "solution": [["A", 0]],
-    "clues": \{"Across": [\{"number": 1, "clue": "a", "answer": "XY", "cells": [[1, 1]]}]}
-    """))
-    == [
-      "row 1, column 1: the clue for 1 Across lists cells that aren't its answer's",
-      "row 1, column 2: has no solution",
-    ]
+  clue = `{"number": 1, "clue": "a", "answer": "XY", "cells": [[1, 1]]}`
+  expect faults_in(row_file([`"A"`, "0"], clue)) == [
+    "row 1, column 1: the clue for 1 Across lists cells that aren't its answer's",
+    "row 1, column 2: has no solution",
+  ]
 }
 
 test "a down answer is spelled with the down values" {
@@ -265,10 +246,10 @@ test "a down answer is spelled with the down values" {
 }
 
 fn rebus_with(enumeration: Str) -> report.Report {
-  report.check(file_of(2, 1, """
-    "puzzle": [[1, 0]], "solution": [[\{"Across": "HEART", "Down": "X"}, ["S", "H"]]],
-    "clues": \{"Across": [\{"number": 1, "clue": "a", "answer": "hearth", "enumeration": "{enumeration}"}]}
-    """))
+  clue = """
+    \{"number": 1, "clue": "a", "answer": "hearth", "enumeration": "{enumeration}"}
+    """
+  report.check(row_file([`{"Across": "HEART", "Down": "X"}`, `["S", "H"]`], clue))
 }
 
 test "an enumeration may count a rebus's squares or its letters" {
@@ -277,7 +258,7 @@ test "an enumeration may count a rebus's squares or its letters" {
 }
 
 fn is_enumerated_by(squares: List<Text>, enumeration: Str) -> Bool {
-  faults_in_row(squares, "\"enumeration\": \"{enumeration}\"").is_empty()
+  faults_with_member(squares, "\"enumeration\": \"{enumeration}\"").is_empty()
 }
 
 test "an enumeration counts the letters of any alternative, and no spaces" {
@@ -293,15 +274,12 @@ test "an enumeration in words, or too large to read, is named as not checked" {
 }
 
 // The faults of a single answer with these squares, whose clue has this member.
-fn faults_in_row(squares: List<Text>, member: Str) -> List<Text> {
-  faults_in(file_of(squares.size, 1, """
-    "puzzle": [[1{", 0".repeat(squares.size - 1)}]], "solution": [[{squares.join(", ")}]],
-    "clues": \{"Across": [\{"number": 1, "clue": "a", {member}}]}
-    """))
+fn faults_with_member(squares: List<Text>, member: Str) -> List<Text> {
+  faults_in(row_file(squares, "\{\"number\": 1, \"clue\": \"a\", {member}}"))
 }
 
 fn is_spelled_by(squares: List<Text>, answer: Str) -> Bool {
-  faults_in_row(squares, "\"answer\": \"{answer}\"").is_empty()
+  faults_with_member(squares, "\"answer\": \"{answer}\"").is_empty()
 }
 
 test "an answer takes one value from each square" {
@@ -335,15 +313,15 @@ test "an answer may have accents that the grid leaves out, and characters that d
 }
 
 test "a wrong answer is shown beside each of its parts" {
-  expect faults_with_details(`"numbers": [1, 3], "answer": "WON CAT"`) == [
-    `row 1, column 1: the clue for 1 Across gives the answer "WON CAT", but the grid has "CAT" and "WON"`,
+  expect faults_with_details(`"numbers": [1, 3], "answer": "WOE CAT"`) == [
+    `row 1, column 1: the clue for 1 Across gives the answer "WOE CAT", but the grid has "CAT" and "WOE"`,
   ]
 }
 
 test "a linked clue's parts keep their order when just one is given a direction" {
   linked = `"number": "1/2/3", "continued": [{"number": 3, "direction": "Across"}], "clue": "a"`
-  expect faults_with_first("\{{linked}, \"answer\": \"CAT TON WON\"}") == []
-  expect faults_with_first("\{{linked}, \"answer\": \"CAT WON TON\"}").size == 1
+  expect faults_with_first("\{{linked}, \"answer\": \"CAT TOE WOE\"}") == []
+  expect faults_with_first("\{{linked}, \"answer\": \"CAT WOE TOE\"}").size == 1
 }
 
 test "a clue for both answers from a square may give `number` as well as `numbers`" {
@@ -403,15 +381,18 @@ test "an answer is only checked if its length varies by at most 100 letters" {
   expect is_enumerated_by(squares, each("101", "200"))
 
   too_many = squares + [`["A", "AA"]`]
-  expect faults_in_row(too_many, `"hints": []`) == []
-  expect faults_in_row(too_many, each("\"answer\": \"{"A".repeat(101)}\"", `"enumeration": 101`))
+  expect faults_with_member(too_many, `"hints": []`) == []
+  expect faults_with_member(
+    too_many,
+    each("\"answer\": \"{"A".repeat(101)}\"", `"enumeration": 101`),
+  )
     == [
       "row 1, column 1: the clue for 1 Across can't be checked, since its answer's length varies by over 100 letters",
     ]
 }
 
 test "a clue may name an answer twice, and its letters then count twice" {
-  expect faults_with_details(`"numbers": [1, 3, 3], "answer": "CAT WON WON", "enumeration": 9`)
+  expect faults_with_details(`"numbers": [1, 3, 3], "answer": "CAT WOE WOE", "enumeration": 9`)
     == []
-  expect faults_with_details(`"numbers": [1, 3, 3], "answer": "CAT WON"`).size == 1
+  expect faults_with_details(`"numbers": [1, 3, 3], "answer": "CAT WOE"`).size == 1
 }

@@ -1,5 +1,5 @@
 import unicode
-import ./samples { file_of }
+import ./helpers { file_of }
 
 fn reading_of(members: Str) -> Reading { read(file_of(1, 1, members)) }
 fn cell_of(cell: Str) -> Cell { reading_of("\"puzzle\": [[{cell}]]").crossword.cells[0][0] }

@@ -4,7 +4,7 @@ import ./grid { Position }
 import ./ipuz
 import ./model
 import ./picture
-import ./samples { file_of }
+import ./helpers { file_of }
 
 // `members` go in the solution's object. `drawn` is what a playable square shows, and `in_full` is
 // what's listed below if the square doesn't show it all.
@@ -117,7 +117,7 @@ fn named_paints() -> List<Paint> {
 }
 
 // The squares under test have a row of blocks below them, which shows how wide each column is.
-fn file_with(lead: Lead, looks: [[Look; 3]]) -> Text {
+fn looks_file(lead: Lead, looks: [[Look; 3]]) -> Text {
   wall = `{"style": {"barred": "B"}}`
   puzzle = List.filled(lead.answers, "[{wall}, {wall}, {wall}]")
     + looks.map(row => "[{row.map(look => look.puzzle_cell()).join(", ")}]")
@@ -145,7 +145,7 @@ fn on_screen(line: Str, start: Int, width: Int) -> Text {
 fn without_fill(text: Str) -> Text { copy text.replace("░", " ").replace("█", " ").trim() }
 
 fn expect_shown(lead: Lead, looks: [[Look; 3]]) {
-  crossword = ipuz.read(file_with(lead, looks)).crossword
+  crossword = ipuz.read(looks_file(lead, looks)).crossword
   numbers = crossword.grid().numbers()
   var faulty = Set<Position>()
   for index, row in looks {

@@ -1,6 +1,6 @@
 // These tests run the real main on a simulated machine.
 import server/scenarios { CommandResult, run_command, start_command }
-import ./samples { file_of }
+import ./helpers { file_of, ring_file, ring_solution, row_file }
 
 const sound = file_of(1, 1, `"puzzle": [["#"]], "solution": [["#"]]`)
 
@@ -103,14 +103,6 @@ test "a reader that goes away ends the tool with 141" with scenarios {
   })
 }
 
-// Checks one Across answer with this solution. `more` is any further members of the file.
-fn run_row(width: Int, solution: Str, more: Str = "") -> CommandResult {
-  run_command("-", input: file_of(width, 1, """
-    "puzzle": [[1{", 0".repeat(width - 1)}]], "solution": [{solution}],
-    "clues": \{"Across": [[1, "Pet"]]}{more}
-    """))
-}
-
 test "a half-filled grid doesn't pass" with scenarios {
   expected = """
     2 faults:
@@ -125,7 +117,8 @@ test "a half-filled grid doesn't pass" with scenarios {
     ? no solution   ! fault
     """
   with_tool(() => {
-    expect run_row(3, `["C", "?", "?"]`) == CommandResult { exit_code: 1, stdout: "{expected}\n" }
+    expect run_command("-", input: row_file([`"C"`, `"?"`, `"?"`]))
+      == CommandResult { exit_code: 1, stdout: "{expected}\n" }
   })
 }
 
@@ -144,7 +137,7 @@ test "a question mark is a value if the charset has it" with scenarios {
     * row 1, column 2: solution "?"
     """
   with_tool(() => {
-    expect run_row(3, `["C", "?", "T"]`, `, "charset": "ACT?"`)
+    expect run_command("-", input: row_file([`"C"`, `"?"`, `"T"`], more: `, "charset": "ACT?"`))
       == CommandResult { stdout: "{expected}\n" }
   })
 }
@@ -163,7 +156,8 @@ test "no other placeholder is guessed at" with scenarios {
     * row 1, column 4: solution "A?"
     """
   with_tool(() => {
-    expect run_row(5, `["-", ".", "??", "A?", "0.0"]`) == CommandResult { stdout: "{expected}\n" }
+    expect run_command("-", input: row_file([`"-"`, `"."`, `"??"`, `"A?"`, `"0.0"`]))
+      == CommandResult { stdout: "{expected}\n" }
   })
 }
 
@@ -182,13 +176,17 @@ test "a slightly miswritten mark isn't a letter" with scenarios {
     ? no solution   ! fault
     """
   with_tool(() => {
-    expect run_row(5, `["C", " 0", 0.0, "T", "# "]`)
+    expect run_command("-", input: row_file([`"C"`, `" 0"`, `0.0`, `"T"`, `"# "`]))
       == CommandResult { exit_code: 1, stdout: "{expected}\n" }
   })
 }
 
 test "a question mark is empty in a list or an object, and with a space beside it" with scenarios {
-  solution = `[["C", "?"], {"value": " ?", "style": {"shapebg": "circle"}}, {"Across": "?"}]`
+  squares: List<Text> = [
+    `["C", "?"]`,
+    `{"value": " ?", "style": {"shapebg": "circle"}}`,
+    `{"Across": "?"}`,
+  ]
   expected = """
     2 faults:
       row 1, column 2: has no solution
@@ -204,7 +202,7 @@ test "a question mark is empty in a list or an object, and with a space beside i
     ( ) circled   ? no solution   ! fault
     """
   with_tool(() => {
-    expect run_row(3, solution, `, "charset": "ACT"`)
+    expect run_command("-", input: row_file(squares, more: `, "charset": "ACT"`))
       == CommandResult { exit_code: 1, stdout: "{expected}\n" }
   })
 }
@@ -262,14 +260,10 @@ test "a clue that's an image, or only looks like a tag, isn't blank" with scenar
 }
 
 // Checks a 3 by 3 grid with a block in its middle. `options` go before the file's name.
-fn run_ring(options: Str, clues: Str, solution: Str = cat) -> CommandResult {
-  scenarios.write_file("puzzle.ipuz", file_of(3, 3, """
-    "puzzle": [[1, 0, 2], [0, "#", 0], [3, 0, 0]], "solution": {solution}, "clues": \{{clues}}
-    """))
+fn run_ring(options: Str, clues: Str, solution: Str = ring_solution) -> CommandResult {
+  scenarios.write_file("puzzle.ipuz", ring_file("\{{clues}}", solution))
   run_command("{options} puzzle.ipuz")
 }
-
-const cat = `[["C", "A", "T"], ["O", "#", "O"], ["W", "O", "E"]]`
 
 test "the sheet shows linked clues, mentions and references" with scenarios {
   clues = """
@@ -1001,8 +995,21 @@ test "every void that's only in the solution is listed, however many there are" 
     ? no solution   ! fault
     """
   with_tool(() => {
-    expect run_row(13, `[null, "", null, "", null, "", null, "", null, "", null, "", "A"]`)
-      == CommandResult { exit_code: 1, stdout: "{expected}\n" }
+    expect run_command("-", input: row_file([
+      `null`,
+      `""`,
+      `null`,
+      `""`,
+      `null`,
+      `""`,
+      `null`,
+      `""`,
+      `null`,
+      `""`,
+      `null`,
+      `""`,
+      `"A"`,
+    ])) == CommandResult { exit_code: 1, stdout: "{expected}\n" }
   })
 }
 

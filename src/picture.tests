@@ -1,5 +1,5 @@
 import ./ipuz
-import ./samples { file_of }
+import ./helpers { file_of }
 
 fn picture_of(members: Str, faulty: [Position] = []) -> Text {
   crossword = ipuz.read(file_of(1, 1, members)).crossword

@@ -5,7 +5,7 @@ import ./crossword { Cell, Solution }
 import ./grid { Kind, Position }
 import ./ipuz
 import ./report
-import ./samples { faults_in, file_of }
+import ./helpers { faults_in, file_of, row_file }
 import ./visible
 
 // The ways to write a square's only value, which goes in place of the ~.
@@ -170,11 +170,7 @@ test "a miswritten mark in the puzzle grid is a label or a given value" {
   expect ipuz.read(file).crossword.cells == [[Cell { kind: :playable, label: text, given: text }]]
 }
 
-fn faults_with_clue(clue: Str) -> List<Text> {
-  faults_in(file_of(2, 1, """
-    "puzzle": [[1, 0]], "solution": [["H", "I"]], "clues": \{"Across": [{clue}]}
-    """))
-}
+fn faults_with_clue(clue: Str) -> List<Text> { faults_in(row_file([`"H"`, `"I"`], clue)) }
 
 // Whether a clue with this text is called blank, which is the same in a pair and in an object.
 fn is_called_blank(html: Str) -> Bool {

@@ -3,30 +3,17 @@ import json
 import ./clue_html
 import ./clue_words
 import ./report
-import ./samples { faults_in, file_of }
-
-const cat = `[["C", "A", "T"], ["O", "#", "O"], ["W", "O", "E"]]`
-
-fn file_with(clues: Str, solution: Str = cat) -> Text {
-  file_of(3, 3, """
-    "puzzle": [[1, 0, 2], [0, "#", 0], [3, 0, 0]], "solution": {solution}, "clues": {clues}
-    """)
+import ./helpers {
+  faults_in, file_of, proofread_messages, ring_file, ring_solution, ring_with_first,
 }
 
 // A file whose clues are sound, except perhaps for the one with these members, for 1 Across.
-fn file_with_first(members: Str, solution: Str = cat) -> Text {
-  clues = """
-    \{"Across": [\{"number": 1, {members}}, [3, "Sorrow"]], "Down": [[1, "Moo"], [2, "Digit"]]}
-    """
-  file_with(clues, solution)
-}
-
-fn messages_in(file: Str) -> List<Text> {
-  report.check(file, should_proofread: true).faults.map(fault => fault.message)
+fn file_with_first(members: Str, solution: Str = ring_solution) -> Text {
+  ring_with_first("\{\"number\": 1, {members}}", solution)
 }
 
 fn messages_for(text: Str) -> List<Text> {
-  messages_in(file_with_first("\"clue\": {json.quote(text)}"))
+  proofread_messages(file_with_first("\"clue\": {json.quote(text)}"))
 }
 
 test "a length has to fit, but only if the clues are proofread" {
@@ -43,15 +30,15 @@ test "a length gets just the faults that an enumeration does" {
     `"C", "?", "T"`,
     "\"C\", \"A\", [\"T\", \"{"T".repeat(102)}\"]",
   )
-  solution = cat.replace(`"C", "A", "T"`, first_row)
+  solution = ring_solution.replace(`"C", "A", "T"`, first_row)
   numbers = each(`[1]`, `[1, 3]`, `[1, 1]`, `[1, 9]`)
   for length in ["0", "3", "4", "5", "3, 3", "3-4'2", "99"] {
     as_length = "\"numbers\": {numbers}, \"clue\": \"Pet ({length})\""
     as_field = "\"numbers\": {numbers}, \"clue\": \"Pet\", \"enumeration\": \"{length}\""
     as_both = "{as_length}, \"enumeration\": \"{length}\""
     expected = report.check(file_with_first(as_field, solution)).faults.map(fault => fault.message)
-    expect messages_in(file_with_first(as_length, solution)) == expected
-    expect messages_in(file_with_first(as_both, solution)) == expected
+    expect proofread_messages(file_with_first(as_length, solution)) == expected
+    expect proofread_messages(file_with_first(as_both, solution)) == expected
   }
 }
 
@@ -70,7 +57,7 @@ test "whatever may come between a length's numbers is as good in an enumeration"
   for c in separators {
     right = report.check(file_enumerated("1{c}2"))
     expect right.faults == [] and right.unchecked == []
-    expect messages_in(file_enumerated("1{c}5"))
+    expect proofread_messages(file_enumerated("1{c}5"))
       == ["the clue for 1 Across is enumerated {json.quote("1{c}5")}, but has 3 squares"]
   }
 }
@@ -83,8 +70,8 @@ test "an enumeration with any other character outside ASCII is named as not chec
 
 test "a length is checked even if the clue has an enumeration" {
   wrong = `the clue for 1 Across is enumerated "7", but has 3 squares`
-  expect messages_in(file_with_first(`"clue": "Pet (7)", "enumeration": 3`)) == [wrong]
-  expect messages_in(file_with_first(`"clue": "Pet (7)", "enumeration": 8`))
+  expect proofread_messages(file_with_first(`"clue": "Pet (7)", "enumeration": 3`)) == [wrong]
+  expect proofread_messages(file_with_first(`"clue": "Pet (7)", "enumeration": 8`))
     == [wrong.replace("7", "8"), wrong]
 }
 
@@ -92,14 +79,14 @@ test "a clue has to be more than a length" {
   bare = "the clue for 1 Across has only a length"
   expect messages_for(each("(3)", " <b>(1, 2)</b>", "&shy;(3)")) == [bare]
   expect messages_for("(7)") == [`the clue for 1 Across is enumerated "7", but has 3 squares`, bare]
-  expect messages_in(file_with_first(`"clue": "(3)", "numbers": [1, 9]`))
+  expect proofread_messages(file_with_first(`"clue": "(3)", "numbers": [1, 9]`))
     == ["clue 1 in the Across list is for 9 Across, which isn't in the grid", bare]
   expect messages_for(each("<img>(3)", "(1975)", "(3) (3)")) == []
-  expect messages_in(file_with_first(`"clue": "(3)", "image": "cat.png"`)) == []
+  expect proofread_messages(file_with_first(`"clue": "(3)", "image": "cat.png"`)) == []
 }
 
 test "two clues may have the same fault" {
-  found = messages_in(file_with_first(`"clue": "(3)"}, {"number": 1, "clue": "(3)"`))
+  found = proofread_messages(file_with_first(`"clue": "(3)"}, {"number": 1, "clue": "(3)"`))
   expect found.count(message => message == "the clue for 1 Across has only a length") == 2
 }
 
@@ -118,13 +105,14 @@ test "a mention adds no fault that its clue has, and takes none away" {
   expect messages_for("See 9-Down, 09 down and 9-Across")
     == [missing("9 Down"), missing("9 Across")]
   link = each(`{"number": 9}`, `{"number": 9, "direction": "Across"}`)
-  expect messages_in(file_with_first("\"clue\": \"9-Across\", \"references\": [{link}, {link}]"))
-    == [missing("9 Across"), missing("9 Across")]
+  expect proofread_messages(
+    file_with_first("\"clue\": \"9-Across\", \"references\": [{link}, {link}]")
+  ) == [missing("9 Across"), missing("9 Across")]
 }
 
 test "a mention doesn't link clues" {
   clues = `{"Across": [[1, "With 3-Across, pet sorrow (3,3)"]], "Down": [[1, "a"], [2, "b"]]}`
-  expect messages_in(file_with(clues))
+  expect proofread_messages(ring_file(clues))
     == [`the clue for 1 Across is enumerated "3,3", but has 3 squares`, "3 Across has no clue"]
 }
 
@@ -166,7 +154,7 @@ test "the sheet ends the report, and a heading with no lines is left out" {
 }
 
 test "an answer with no clue points to the file's first clue that continues in it" {
-  expect sheet_of(file_with("""
+  expect sheet_of(ring_file("""
     \{"Down": [["9/3/8", "a"], ["2/3", "b"], ["x", "c"]], "Diagonal": [[1, "d"]],
      "Across": [["1/1/3", "e"]]}
     """))
@@ -202,13 +190,13 @@ test "a square with no value for an answer's direction is a question mark" {
 test "an answer of over 100 characters is cut, wherever it's shown" {
   (count, end) = each((94, "[A/O]T"), (95, "[A/O]…"), (97, "[A/…"))
   start = "É".repeat(count)
-  solution = cat.replace(`"C", "A"`, "\{\"Across\": \"{start}\"}, [\"A\", \"O\"]")
+  solution = ring_solution.replace(`"C", "A"`, "\{\"Across\": \"{start}\"}, [\"A\", \"O\"]")
   expect sheet_of(file_with_first(`"numbers": [1, 3], "clue": "1-Across"`, solution))[1..3]
     == ["  1 {start}{end} WOE: 1-Across", "    1 Across: {start}{end}"]
 }
 
 test "neither a clue nor an answer puts a control character or a line on the sheet" {
-  solution = cat.replace(`"A"`, `"\nA\u001b"`)
+  solution = ring_solution.replace(`"A"`, `"\nA\u001b"`)
   file = file_with_first(`"clue": "a&#27;\u009b&#x202E;&#10;b"`, solution)
   expect report.check(file, should_proofread: true).text().contains("\n  1 C�A�T: a��� b\n")
 }

@@ -1,7 +1,7 @@
 // Writes whole files from generated grids, and compares the report with the plain model's view.
 import json
 import ./model { Sketch, bar_letters }
-import ./samples { file_of }
+import ./helpers { file_of }
 
 // How one square is written. A plain square is written as an object anyway if it has a bar.
 type Form = plain | object | named_style | style_in_solution

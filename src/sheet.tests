@@ -1,7 +1,7 @@
 // Proofreads generated grids and clues, and compares the report with a plain model of the rules.
 import ./model { Sketch, Word }
 import ./report
-import ./samples { file_of }
+import ./helpers { file_of }
 
 type Number = Int where 1 <= it <= 6
 data Name { number: Number, is_across: Bool }
@@ -58,7 +58,7 @@ fn clues_in(clues: [Written], is_across: Bool) -> List<Written> {
 }
 
 // The Down list comes first. The puzzle has no numbers, which adds faults to be kept.
-fn file_with(sketch: Sketch, clues: [Written]) -> Text {
+fn sketch_file(sketch: Sketch, clues: [Written]) -> Text {
   puzzle = sketch.rows((row, column) => {
     square = sketch.squares[row][column]
     cell = if square.is_white() { "0" } else { `"#"` }
@@ -111,7 +111,7 @@ test "the sheet is what the plain model gives" (sketch: Sketch, clues: List<Writ
     if not listed.is_empty() { expected += ["{heading(is_across)}:"] + listed }
   }
 
-  expect report.check(file_with(sketch, clues), should_proofread: true).sheet == expected
+  expect report.check(sketch_file(sketch, clues), should_proofread: true).sheet == expected
 }
 
 test "proofreading adds just the wrong lengths and mentions" (
@@ -119,7 +119,7 @@ test "proofreading adds just the wrong lengths and mentions" (
   clues: List<Written>,
 ) {
   words = sketch.words()
-  file = file_with(sketch, clues)
+  file = sketch_file(sketch, clues)
   var expected = report.check(file).faults.map(fault => fault.message)
   for clue in clues {
     subject = "the clue for {clue.name.title()}"

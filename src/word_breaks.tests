@@ -1,19 +1,15 @@
 // Compares enumerations and lengths with the words of a clue's `answer`, in whole files.
 import json
-import ./report
-import ./samples { file_of }
+import ./helpers { proofread_messages, row_file }
 
 // The faults of one answer with these squares, which are parted by spaces. They have to be the same
 // whether the numbers are its clue's `enumeration`, its length or both.
-fn messages_for(squares: Str, answer: Str, numbers: Str) -> List<Text> {
+fn break_messages(squares: Str, answer: Str, numbers: Str) -> List<Text> {
   values = squares.split(' ').map(value => json.quote(value))
   (length, field) = ("\"clue\": \"a ({numbers})\"", "\"enumeration\": \"{numbers}\"")
   found = ["\"clue\": \"a\", {field}", length, "{length}, {field}"].map(members => {
-    file = file_of(values.size, 1, """
-      "puzzle": [[1{", 0".repeat(values.size - 1)}]], "solution": [[{values.join(", ")}]],
-      "clues": \{"Across": [\{"number": 1, "answer": {json.quote(answer)}, {members}}]}
-      """)
-    report.check(file, should_proofread: true).faults.map(fault => fault.message)
+    clue = "\{\"number\": 1, \"answer\": {json.quote(answer)}, {members}}"
+    proofread_messages(row_file(values, clue))
   })
 
   expect found[1] == found[0] and found[2] == found[0]
@@ -63,15 +59,15 @@ test "of the ways to break an answer into as many words, just its own passes" (j
   for bits in 0..16 {
     lengths = lengths_with(List.filled_by(4, index => ((bits >> index) & 1) == 1))
     numbers = lengths.map(length => "{length}").join(",")
-    expect messages_for("A B C D E", answer, numbers)
+    expect break_messages("A B C D E", answer, numbers)
       == if lengths.size == own.size and lengths != own { [misled(answer, numbers)] } else { [] }
   }
 }
 
 test "it doesn't matter what comes between the numbers" {
   between = each(",", ", ", " ", "-", "–", "'", "’")
-  expect messages_for("I A M", "I AM", "1{between}2") == []
-  expect messages_for("I A M", "I AM", "2{between}1") == [misled("I AM", "2{between}1")]
+  expect break_messages("I A M", "I AM", "1{between}2") == []
+  expect break_messages("I A M", "I AM", "2{between}1") == [misled("I AM", "2{between}1")]
 }
 
 test "a word is counted as it's compared with the grid" {
@@ -83,21 +79,21 @@ test "a word is counted as it's compared with the grid" {
     ("ガ ス ダ イ", "ガス\u{3000}ダイ", "2,2", "3,1"),
     ("ICE C R E A M", "ICE CREAM", "3,5", "4,4"),
   )
-  expect messages_for(squares, answer, right) == []
-  expect messages_for(squares, answer, wrong) == [misled(answer, wrong)]
+  expect break_messages(squares, answer, right) == []
+  expect break_messages(squares, answer, wrong) == [misled(answer, wrong)]
 }
 
 test "breaks aren't checked if the numbers and the words have different totals" {
-  expect messages_for("ICE C R E A M", "ICE CREAM", each("1,5", "3,3")) == []
-  expect messages_for("Z U F U ß", "zu Fuß", each("2,3", "3,2")) == []
+  expect break_messages("ICE C R E A M", "ICE CREAM", each("1,5", "3,3")) == []
+  expect break_messages("Z U F U ß", "zu Fuß", each("2,3", "3,2")) == []
 }
 
 test "breaks aren't checked unless both the answer and the numbers fit the grid" {
   wrong_sum = `the clue for 1 Across is enumerated "3,1", but has 3 squares`
   wrong_answer = `the clue for 1 Across gives the answer "I DO", but the grid has "IAM"`
-  expect messages_for("I A M", "I AM", "3,1") == [wrong_sum]
-  expect messages_for("I A M", "I DO", "2,1") == [wrong_answer]
-  expect messages_for("I A M", "I DID", "3,1") == [wrong_answer.replace("DO", "DID"), wrong_sum]
-  expect messages_for("I A ß", "I Aß", "3,1") == [wrong_sum]
-  expect messages_for("I A ?", "I AM", "2,1") == ["has no solution"]
+  expect break_messages("I A M", "I AM", "3,1") == [wrong_sum]
+  expect break_messages("I A M", "I DO", "2,1") == [wrong_answer]
+  expect break_messages("I A M", "I DID", "3,1") == [wrong_answer.replace("DO", "DID"), wrong_sum]
+  expect break_messages("I A ß", "I Aß", "3,1") == [wrong_sum]
+  expect break_messages("I A ?", "I AM", "2,1") == ["has no solution"]
 }
