@@ -37,6 +37,25 @@ pub fn ring_with_first(clue: Str, solution: Str = ring_solution) -> Text {
   ring_file(clues, solution)
 }
 
+// How the ring is drawn with its own solution, if the squares with these numbers have faults.
+pub fn ring_drawing(faulty: [Int] = []) -> Text {
+  var drawing = """
+        1   2   3
+      ┌───┬───┬───┐
+      │1  │   │2  │
+    1 │ C │ A │ T │
+      ├───┼───┼───┤
+      │   │███│   │
+    2 │ O │███│ O │
+      ├───┼───┼───┤
+      │3  │   │   │
+    3 │ W │ O │ E │
+      └───┴───┴───┘
+    """
+  for number in faulty { drawing = drawing.replace("│{number} ", "│{number}!") }
+  if faulty.is_empty() { drawing } else { "{drawing}\n! fault" }
+}
+
 // Each fault's line, with its position.
 pub fn faults_in(file: Str) -> List<Text> { report.check(file).faults.map(fault => fault.line()) }
 

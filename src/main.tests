@@ -1,26 +1,44 @@
 // These tests run the real main on a simulated machine.
 import server/scenarios { CommandResult, run_command, start_command }
-import ./helpers { file_of, ring_file, ring_solution, row_file }
+import ./helpers { file_of, ring_drawing, ring_file, row_file }
 
-const sound = file_of(1, 1, `"puzzle": [["#"]], "solution": [["#"]]`)
+const one_block = file_of(1, 1, `"puzzle": [["#"]], "solution": [["#"]]`)
 
-const drawn = "    1\n  ┌───┐\n  │███│\n1 │███│\n  └───┘\n"
+const drawn = "    1\n  ┌───┐\n  │███│\n1 │███│\n  └───┘"
 
 fn with_tool(scene: fn()) {
-  scenarios.run(main, autostart: false, files: [("sound.ipuz", sound)], scene)
+  scenarios.run(main, autostart: false, files: [("sound.ipuz", one_block)], scene)
 }
+
+// Runs the command on a file, which has to give the same result by its name as on standard input.
+fn run_with(options: Str, file: [u8]) -> CommandResult {
+  var ended = CommandResult {}
+  scenarios.run(main, autostart: false, files: [("puzzle.ipuz", file)], () => {
+    ended = run_command("{options} puzzle.ipuz")
+    expect run_command("{options} -", input: file) == ended
+  })
+
+  ended
+}
+
+pub fn run_check(file: [u8]) -> CommandResult { run_with("", file) }
+pub fn run_proofread(file: [u8]) -> CommandResult { run_with("--proofread", file) }
+
+// How the command ends when it prints this report.
+pub fn sound(text: Str) -> CommandResult { CommandResult { exit_code: 0, stdout: "{text}\n" } }
+pub fn faulty(text: Str) -> CommandResult { CommandResult { exit_code: 1, stdout: "{text}\n" } }
 
 test "a sound crossword exits with 0, from a file or standard input" with scenarios {
   with_tool(() => {
-    expect run_command("sound.ipuz") == CommandResult { stdout: "No faults.\n\n{drawn}" }
-    expect run_command("-", input: sound) == run_command("sound.ipuz")
+    expect run_command("sound.ipuz") == sound("No faults.\n\n{drawn}")
+    expect run_command("-", input: one_block) == run_command("sound.ipuz")
   })
 }
 
 const sample: [u8] = embed "../samples/sound.ipuz"
 
 test "the sample is sound, and all of it is drawn" with scenarios {
-  expected = """
+  expect run_check(sample) == sound("""
     No faults.
 
         1   2   3   4
@@ -41,28 +59,18 @@ test "the sample is sound, and all of it is drawn" with scenarios {
     * row 2, column 3: style "gold"
     * row 2, column 4: given "O"
     * style "gold": color "FFD700"
-    """
-  with_tool(() => {
-    expect run_command("-", input: sample) == CommandResult { stdout: "{expected}\n" }
-  })
+    """)
 }
 
 test "what wasn't checked is named, and isn't a fault" with scenarios {
-  file = sound.replace(`"puzzle"`, `"saved": [["#"]], "clues": {"Diagonal": []}, "puzzle"`)
-  with_tool(() => {
-    expect run_command("-", input: file) == CommandResult {
-      stdout: "No faults.\n\nNot checked: the \"Diagonal\" clues, \"saved\".\n\n{drawn}",
-    }
-  })
+  file = one_block.replace(`"puzzle"`, `"saved": [["#"]], "clues": {"Diagonal": []}, "puzzle"`)
+  expect run_check(file)
+    == sound("No faults.\n\nNot checked: the \"Diagonal\" clues, \"saved\".\n\n{drawn}")
 }
 
 test "a faulty crossword exits with 1" with scenarios {
-  with_tool(() => {
-    expect run_command("-", input: file_of(1, 1, `"puzzle": [["#"]]`)) == CommandResult {
-      exit_code: 1,
-      stdout: "1 fault:\n  the file has no solution grid\n\n{drawn}",
-    }
-  })
+  expect run_check(file_of(1, 1, `"puzzle": [["#"]]`))
+    == faulty("1 fault:\n  the file has no solution grid\n\n{drawn}")
 }
 
 test "what can't be checked exits with 2" with scenarios {
@@ -82,10 +90,10 @@ test "what can't be checked exits with 2" with scenarios {
 test "a refusal prints no control character from the file" with scenarios {
   text = `"\u001b[2J\n\u009b\u202e"`
   file = each(
-    sound.replace(`"http://ipuz.org/v2"`, text),
-    sound.replace(`"http://ipuz.org/crossword#1"`, text),
-    sound.replace(`"puzzle"`, "\"block\": {text}, \"empty\": {text}, \"puzzle\""),
-    sound.replace(`"puzzle"`, `"clues": {"Down:\u001b[2J\u009b": 5}, "puzzle"`),
+    one_block.replace(`"http://ipuz.org/v2"`, text),
+    one_block.replace(`"http://ipuz.org/crossword#1"`, text),
+    one_block.replace(`"puzzle"`, "\"block\": {text}, \"empty\": {text}, \"puzzle\""),
+    one_block.replace(`"puzzle"`, `"clues": {"Down:\u001b[2J\u009b": 5}, "puzzle"`),
     "\u{1b}[2J",
   )
   with_tool(() => {
@@ -104,7 +112,7 @@ test "a reader that goes away ends the tool with 141" with scenarios {
 }
 
 test "a half-filled grid doesn't pass" with scenarios {
-  expected = """
+  expect run_check(row_file([`"C"`, `"?"`, `"?"`])) == faulty("""
     2 faults:
       row 1, column 2: has no solution
       row 1, column 3: has no solution
@@ -115,15 +123,11 @@ test "a half-filled grid doesn't pass" with scenarios {
     1 │ C │ ? │ ? │
       └───┴───┴───┘
     ? no solution   ! fault
-    """
-  with_tool(() => {
-    expect run_command("-", input: row_file([`"C"`, `"?"`, `"?"`]))
-      == CommandResult { exit_code: 1, stdout: "{expected}\n" }
-  })
+    """)
 }
 
 test "a question mark is a value if the charset has it" with scenarios {
-  expected = """
+  expect run_check(row_file([`"C"`, `"?"`, `"T"`], more: `, "charset": "ACT?"`)) == sound("""
     No faults.
 
     Not checked: "charset".
@@ -135,15 +139,11 @@ test "a question mark is a value if the charset has it" with scenarios {
       └───┴───┴───┘
     * see below
     * row 1, column 2: solution "?"
-    """
-  with_tool(() => {
-    expect run_command("-", input: row_file([`"C"`, `"?"`, `"T"`], more: `, "charset": "ACT?"`))
-      == CommandResult { stdout: "{expected}\n" }
-  })
+    """)
 }
 
 test "no other placeholder is guessed at" with scenarios {
-  expected = """
+  expect run_check(row_file([`"-"`, `"."`, `"??"`, `"A?"`, `"0.0"`])) == sound("""
     No faults.
 
         1   2   3   4   5
@@ -154,15 +154,11 @@ test "no other placeholder is guessed at" with scenarios {
     * see below
     * row 1, column 3: solution "??"
     * row 1, column 4: solution "A?"
-    """
-  with_tool(() => {
-    expect run_command("-", input: row_file([`"-"`, `"."`, `"??"`, `"A?"`, `"0.0"`]))
-      == CommandResult { stdout: "{expected}\n" }
-  })
+    """)
 }
 
 test "a slightly miswritten mark isn't a letter" with scenarios {
-  expected = """
+  expect run_check(row_file([`"C"`, `" 0"`, `0.0`, `"T"`, `"# "`])) == faulty("""
     3 faults:
       row 1, column 2: has no solution
       row 1, column 3: has no solution
@@ -174,11 +170,7 @@ test "a slightly miswritten mark isn't a letter" with scenarios {
     1 │ C │ ? │ ? │ T │ ? │
       └───┴───┴───┴───┴───┘
     ? no solution   ! fault
-    """
-  with_tool(() => {
-    expect run_command("-", input: row_file([`"C"`, `" 0"`, `0.0`, `"T"`, `"# "`]))
-      == CommandResult { exit_code: 1, stdout: "{expected}\n" }
-  })
+    """)
 }
 
 test "a question mark is empty in a list or an object, and with a space beside it" with scenarios {
@@ -187,7 +179,7 @@ test "a question mark is empty in a list or an object, and with a space beside i
     `{"value": " ?", "style": {"shapebg": "circle"}}`,
     `{"Across": "?"}`,
   ]
-  expected = """
+  expect run_check(row_file(squares, more: `, "charset": "ACT"`)) == faulty("""
     2 faults:
       row 1, column 2: has no solution
       row 1, column 3: has no solution
@@ -200,24 +192,20 @@ test "a question mark is empty in a list or an object, and with a space beside i
     1 │ C │(?)│ ? │
       └───┴───┴───┘
     ( ) circled   ? no solution   ! fault
-    """
-  with_tool(() => {
-    expect run_command("-", input: row_file(squares, more: `, "charset": "ACT"`))
-      == CommandResult { exit_code: 1, stdout: "{expected}\n" }
-  })
+    """)
 }
 
-fn run_clues(across: Str, down: Str) -> CommandResult {
-  run_command("-", input: file_of(2, 2, """
+fn two_by_two(across: Str, down: Str) -> Text {
+  file_of(2, 2, """
     "puzzle": [[1, 2], [3, 0]], "solution": [["A", "T"], ["N", "O"]],
     "clues": \{"Across": {across}, "Down": {down}}
-    """))
+    """)
 }
 
 test "a clue whose HTML shows nothing is blank" with scenarios {
   across = `[[1, "&nbsp;"], [3, "<i></i>"]]`
   down = `[[1, "<B> &#160;</B><br/>"], {"number": 2, "clue": "&#x200B;&shy;"}]`
-  expected = """
+  expect run_check(two_by_two(across, down)) == faulty("""
     4 faults:
       row 1, column 1: the clue for 1 Across is blank
       row 1, column 1: the clue for 1 Down is blank
@@ -233,16 +221,13 @@ test "a clue whose HTML shows nothing is blank" with scenarios {
     2 │ N │ O │
       └───┴───┘
     ! fault
-    """
-  with_tool(() => {
-    expect run_clues(across, down) == CommandResult { exit_code: 1, stdout: "{expected}\n" }
-  })
+    """)
 }
 
 test "a clue that's an image, or only looks like a tag, isn't blank" with scenarios {
   across = `[[1, "<3"], [3, "&#60;i&#62;"]]`
   down = `[[1, "<IMG src=\"an.png\">"], {"number": 2, "clue": "<i"}]`
-  expected = """
+  expect run_check(two_by_two(across, down)) == sound("""
     No faults.
 
         1   2
@@ -253,42 +238,23 @@ test "a clue that's an image, or only looks like a tag, isn't blank" with scenar
       │3  │   │
     2 │ N │ O │
       └───┴───┘
-    """
-  with_tool(() => {
-    expect run_clues(across, down) == CommandResult { stdout: "{expected}\n" }
-  })
-}
-
-// Checks a 3 by 3 grid with a block in its middle. `options` go before the file's name.
-fn run_ring(options: Str, clues: Str, solution: Str = ring_solution) -> CommandResult {
-  scenarios.write_file("puzzle.ipuz", ring_file("\{{clues}}", solution))
-  run_command("{options} puzzle.ipuz")
+    """)
 }
 
 test "the sheet shows linked clues, mentions and references" with scenarios {
   clues = """
-    "Across": [
+    \{"Across": [
       \{"number": 1, "clue": "Sorrow of a pet that lost its 2-Down? (3, 3)",
        "continued": [\{"number": 3, "direction": "Across"}]}],
-    "Down": [
+     "Down": [
       [1, "Dairy animal (3)"],
       \{"number": 2, "clue": "Digit that a 1 down lacks",
-       "references": [\{"number": 1, "direction": "Across"}, \{"number": 1, "direction": "Down"}]}]
+       "references": [\{"number": 1, "direction": "Across"}, \{"number": 1, "direction": "Down"}]}]}
     """
-  expected = """
+  expect run_proofread(ring_file(clues)) == sound("""
     No faults.
 
-        1   2   3
-      ┌───┬───┬───┐
-      │1  │   │2  │
-    1 │ C │ A │ T │
-      ├───┼───┼───┤
-      │   │███│   │
-    2 │ O │███│ O │
-      ├───┼───┼───┤
-      │3  │   │   │
-    3 │ W │ O │ E │
-      └───┴───┴───┘
+    {ring_drawing()}
 
     Across:
       1 CAT WOE: Sorrow of a pet that lost its 2-Down? (3, 3)
@@ -299,35 +265,21 @@ test "the sheet shows linked clues, mentions and references" with scenarios {
       2 TOE: Digit that a 1 down lacks
         1 Down: COW
         1 Across: CAT
-    """
-  with_tool(() => {
-    expect run_ring("--proofread", clues) == CommandResult { stdout: "{expected}\n" }
-  })
+    """)
 }
 
 test "a wrong length or mention is a fault, and so is a bare length" with scenarios {
   clues = """
-    "Across": [[1, "Pet (7)"], [3, "See 19-Down, and 19-Down again"]],
-    "Down": [[1, "Dairy animal"], [2, "<b>(3)</b>"]]
+    \{"Across": [[1, "Pet (7)"], [3, "See 19-Down, and 19-Down again"]],
+     "Down": [[1, "Dairy animal"], [2, "<b>(3)</b>"]]}
     """
-  expected = """
+  expect run_proofread(ring_file(clues)) == faulty("""
     3 faults:
       row 1, column 1: the clue for 1 Across is enumerated "7", but has 3 squares
       row 1, column 3: the clue for 2 Down has only a length
       row 3, column 1: the clue for 3 Across refers to 19 Down, which isn't in the grid
 
-        1   2   3
-      ┌───┬───┬───┐
-      │1! │   │2! │
-    1 │ C │ A │ T │
-      ├───┼───┼───┤
-      │   │███│   │
-    2 │ O │███│ O │
-      ├───┼───┼───┤
-      │3! │   │   │
-    3 │ W │ O │ E │
-      └───┴───┴───┘
-    ! fault
+    {ring_drawing(faulty: [1, 2, 3])}
 
     Across:
       1 CAT: Pet (7)
@@ -335,64 +287,37 @@ test "a wrong length or mention is a fault, and so is a bare length" with scenar
     Down:
       1 COW: Dairy animal
       2 TOE: (3)
-    """
-  with_tool(() => {
-    expect run_ring("--proofread", clues) == CommandResult { exit_code: 1, stdout: "{expected}\n" }
-  })
+    """)
 }
 
 test "without --proofread, a clue's words aren't checked" with scenarios {
   clues = """
-    "Across": [[1, "Pet (7)"], [3, "See 19-Down, and 19-Down again"]],
-    "Down": [[1, "Dairy animal"], [2, "<b>(3)</b>"]]
+    \{"Across": [[1, "Pet (7)"], [3, "See 19-Down, and 19-Down again"]],
+     "Down": [[1, "Dairy animal"], [2, "<b>(3)</b>"]]}
     """
-  expected = """
+  expect run_check(ring_file(clues)) == sound("""
     No faults.
 
-        1   2   3
-      ┌───┬───┬───┐
-      │1  │   │2  │
-    1 │ C │ A │ T │
-      ├───┼───┼───┤
-      │   │███│   │
-    2 │ O │███│ O │
-      ├───┼───┼───┤
-      │3  │   │   │
-    3 │ W │ O │ E │
-      └───┴───┴───┘
-    """
-  with_tool(() => {
-    expect run_ring("", clues) == CommandResult { stdout: "{expected}\n" }
-  })
+    {ring_drawing()}
+    """)
 }
 
 test "mentions may share a direction, and other forms aren't guessed at" with scenarios {
   clues = """
-    "Across": [
+    \{"Across": [
       [1, "Hit of the year (1975)"],
       \{"number": 3, "clue": "After 8&nbsp;DOWN (1-2)",
        "references": [\{"number": 8, "direction": "Down"}]}],
-    "Down": [
+     "Down": [
       [1, "Theme of 3-, 2- and 1‑Across"],
-      [2, "See 19, 19d, B9 Down or 9 downs (7, 2 words)"]]
+      [2, "See 19, 19d, B9 Down or 9 downs (7, 2 words)"]]}
     """
-  expected = """
+  expect run_proofread(ring_file(clues)) == faulty("""
     2 faults:
       row 1, column 1: the clue for 1 Down refers to 2 Across, which isn't in the grid
       row 3, column 1: the clue for 3 Across refers to 8 Down, which isn't in the grid
 
-        1   2   3
-      ┌───┬───┬───┐
-      │1! │   │2  │
-    1 │ C │ A │ T │
-      ├───┼───┼───┤
-      │   │███│   │
-    2 │ O │███│ O │
-      ├───┼───┼───┤
-      │3! │   │   │
-    3 │ W │ O │ E │
-      └───┴───┴───┘
-    ! fault
+    {ring_drawing(faulty: [1, 3])}
 
     Across:
       1 CAT: Hit of the year (1975)
@@ -402,19 +327,16 @@ test "mentions may share a direction, and other forms aren't guessed at" with sc
         3 Across: WOE
         1 Across: CAT
       2 TOE: See 19, 19d, B9 Down or 9 downs (7, 2 words)
-    """
-  with_tool(() => {
-    expect run_ring("--proofread", clues) == CommandResult { exit_code: 1, stdout: "{expected}\n" }
-  })
+    """)
 }
 
 test "a length may count squares or letters, and the sheet shows whole values" with scenarios {
   clues = """
-    "Across": [[1, "By its letters (5)"], [3, "Unfinished (9)"]],
-    "Down": [[1, "By its squares (3)"], [2, "By neither (2,2)"]]
+    \{"Across": [[1, "By its letters (5)"], [3, "Unfinished (9)"]],
+     "Down": [[1, "By its squares (3)"], [2, "By neither (2,2)"]]}
     """
   solution = `[[{"Across": "C", "Down": "N"}, ["A", "U"], "TER"], ["O", "#", "S"], ["W", "?", "E"]]`
-  expected = """
+  expect run_proofread(ring_file(clues, solution)) == faulty("""
     2 faults:
       row 1, column 3: the clue for 2 Down is enumerated "2,2", but has 3 squares
       row 3, column 2: has no solution
@@ -438,37 +360,22 @@ test "a length may count squares or letters, and the sheet shows whole values" w
     Down:
       1 NOW: By its squares (3)
       2 TERSE: By neither (2,2)
-    """
-  with_tool(() => {
-    expect run_ring("--proofread", clues, solution)
-      == CommandResult { exit_code: 1, stdout: "{expected}\n" }
-  })
+    """)
 }
 
 test "the sheet has stray, blank, repeated and missing clues" with scenarios {
   clues = """
-    "Across": [[10, "Stray"], [3, "Second try"], [1, "&nbsp;"], [3, "First try"]],
-    "Down": [[1, "Dairy animal"]]
+    \{"Across": [[10, "Stray"], [3, "Second try"], [1, "&nbsp;"], [3, "First try"]],
+     "Down": [[1, "Dairy animal"]]}
     """
-  expected = """
+  expect run_proofread(ring_file(clues)) == faulty("""
     4 faults:
       clue 1 in the Across list is for 10 Across, which isn't in the grid
       row 1, column 1: the clue for 1 Across is blank
       row 1, column 3: 2 Down has no clue
       row 3, column 1: 3 Across has 2 clues
 
-        1   2   3
-      ┌───┬───┬───┐
-      │1! │   │2! │
-    1 │ C │ A │ T │
-      ├───┼───┼───┤
-      │   │███│   │
-    2 │ O │███│ O │
-      ├───┼───┼───┤
-      │3! │   │   │
-    3 │ W │ O │ E │
-      └───┴───┴───┘
-    ! fault
+    {ring_drawing(faulty: [1, 2, 3])}
 
     Across:
       1 CAT: (blank)
@@ -478,35 +385,22 @@ test "the sheet has stray, blank, repeated and missing clues" with scenarios {
     Down:
       1 COW: Dairy animal
       2 TOE: (no clue)
-    """
-  with_tool(() => {
-    expect run_ring("--proofread", clues) == CommandResult { exit_code: 1, stdout: "{expected}\n" }
-  })
+    """)
 }
 
 test "the sheet has a clue's words without their HTML" with scenarios {
   clues = """
-    "Across": [
+    \{"Across": [
       [1, " <i>Tom</i> &amp; Jerry&#39;s<br/>Tom,\\n  e.g.&nbsp;"],
       \{"number": 3, "clue": "(3)", "image": "sad.png"}],
-    "Down": [
+     "Down": [
       [1, "<IMG src=\\"cow.png\\"> at a caf&eacute; &lt;b&gt; &amp;lt;"],
-      [2, "Not 1-<b>Across</b> (<i>3</i>)"]]
+      [2, "Not 1-<b>Across</b> (<i>3</i>)"]]}
     """
-  expected = """
+  expect run_proofread(ring_file(clues)) == sound("""
     No faults.
 
-        1   2   3
-      ┌───┬───┬───┐
-      │1  │   │2  │
-    1 │ C │ A │ T │
-      ├───┼───┼───┤
-      │   │███│   │
-    2 │ O │███│ O │
-      ├───┼───┼───┤
-      │3  │   │   │
-    3 │ W │ O │ E │
-      └───┴───┴───┘
+    {ring_drawing()}
 
     Across:
       1 CAT: Tom & Jerry's Tom, e.g.
@@ -515,10 +409,7 @@ test "the sheet has a clue's words without their HTML" with scenarios {
       1 COW: [image] at a caf&eacute; <b> &lt;
       2 TOE: Not 1-Across (3)
         1 Across: CAT
-    """
-  with_tool(() => {
-    expect run_ring("--proofread", clues) == CommandResult { stdout: "{expected}\n" }
-  })
+    """)
 }
 
 test "a linked clue's length is that of all its answers" with scenarios {
@@ -530,7 +421,7 @@ test "a linked clue's length is that of all its answers" with scenarios {
        "continued": [\{"number": 2, "direction": "Across"}]},
       [2, "See 1 across"]]}
     """
-  expected = """
+  expect run_proofread(file_of(5, 1, members)) == faulty("""
     1 fault:
       row 1, column 1: the clue for 1 Across is enumerated "2", but has 5 squares
 
@@ -545,20 +436,15 @@ test "a linked clue's length is that of all its answers" with scenarios {
       1 AM TOO: Retort (2)
       2 TOO: See 1 across
         1 Across: AM
-    """
-  with_tool(() => {
-    expect run_command("--proofread -", input: file_of(5, 1, members))
-      == CommandResult { exit_code: 1, stdout: "{expected}\n" }
-  })
+    """)
 }
 
-const ring_clues = """
-  "Across": [[1, "Pet"], [3, "Grief"]], "Down": [[1, "Dairy animal"], [2, "Digit"]]
-  """
+const ring_clues =
+  `{"Across": [[1, "Pet"], [3, "Grief"]], "Down": [[1, "Dairy animal"], [2, "Digit"]]}`
 
 test "a fault that's repeated is said once, and every square is still marked" with scenarios {
   solution = `[["?", "?", "?"], ["?", "#", "?"], ["?", "?", "?"]]`
-  expected = """
+  expect run_check(ring_file(ring_clues, solution)) == faulty("""
     8 faults:
       row 1, column 1: has no solution (and 7 more like it)
 
@@ -574,16 +460,12 @@ test "a fault that's repeated is said once, and every square is still marked" wi
     3 │ ? │ ? │ ? │
       └───┴───┴───┘
     ? no solution   ! fault
-    """
-  with_tool(() => {
-    expect run_ring("", ring_clues, solution)
-      == CommandResult { exit_code: 1, stdout: "{expected}\n" }
-  })
+    """)
 }
 
 test "five alike faults are listed one by one" with scenarios {
   solution = `[["C", "A", "T"], ["?", "#", "?"], ["?", "?", "?"]]`
-  expected = """
+  expect run_check(ring_file(ring_clues, solution)) == faulty("""
     5 faults:
       row 2, column 1: has no solution
       row 2, column 3: has no solution
@@ -603,11 +485,7 @@ test "five alike faults are listed one by one" with scenarios {
     3 │ ? │ ? │ ? │
       └───┴───┴───┘
     ? no solution   ! fault
-    """
-  with_tool(() => {
-    expect run_ring("", ring_clues, solution)
-      == CommandResult { exit_code: 1, stdout: "{expected}\n" }
-  })
+    """)
 }
 
 test "six alike faults are said in the first one's place, among the others" with scenarios {
@@ -617,7 +495,7 @@ test "six alike faults are said in the first one's place, among the others" with
     "clues": \{"Across": [[1, ""], [3, "Grief"]],
       "Down": [[1, "Dairy animal"]]}
     """
-  expected = """
+  expect run_check(file_of(3, 3, members)) == faulty("""
     9 faults:
       row 1, column 1: the clue for 1 Across is blank
       row 1, column 2: has no solution (and 5 more like it)
@@ -636,11 +514,7 @@ test "six alike faults are said in the first one's place, among the others" with
     3 │ ? │ ? │ ? │
       └───┴───┴───┘
     ? no solution   ! fault
-    """
-  with_tool(() => {
-    expect run_command("-", input: file_of(3, 3, members))
-      == CommandResult { exit_code: 1, stdout: "{expected}\n" }
-  })
+    """)
 }
 
 test "every block that's only in the solution is listed, however many there are" with scenarios {
@@ -650,7 +524,7 @@ test "every block that's only in the solution is listed, however many there are"
     "clues": \{"Across": [[1, "Top"], [4, "Bottom"]],
       "Down": [[1, "Left"], [2, "Middle"], [3, "Right"]]}
     """
-  expected = """
+  expect run_check(file_of(5, 3, members)) == faulty("""
     13 faults:
       row 1, column 1: is playable in the puzzle, but a block in the solution
       row 1, column 2: has no solution (and 6 more like it)
@@ -672,18 +546,14 @@ test "every block that's only in the solution is listed, however many there are"
     3 │ ? │ ? │ ? │ ? │ ? │
       └───┴───┴───┴───┴───┘
     ? no solution   ! fault
-    """
-  with_tool(() => {
-    expect run_command("-", input: file_of(5, 3, members))
-      == CommandResult { exit_code: 1, stdout: "{expected}\n" }
-  })
+    """)
 }
 
 test "faults that only begin with the same words aren't alike" with scenarios {
   solution = """
     [[\{"Across": "C"}, "?", \{"Across": "T"}], ["?", "#", "?"], [\{"Across": "W"}, "?", "E"]]
     """
-  expected = """
+  expect run_check(ring_file(ring_clues, solution)) == faulty("""
     7 faults:
       row 1, column 1: has no solution for its down answer
       row 1, column 2: has no solution
@@ -705,20 +575,16 @@ test "faults that only begin with the same words aren't alike" with scenarios {
     3 │W→ │ ? │ E │
       └───┴───┴───┘
     ? no solution   ! fault
-    """
-  with_tool(() => {
-    expect run_ring("", ring_clues, solution)
-      == CommandResult { exit_code: 1, stdout: "{expected}\n" }
-  })
+    """)
 }
 
 test "a repeated fault is said once with --proofread too" with scenarios {
   clues = """
-    "Across": [[1, "Pet (3)"], [3, "See 9-Down (3)"]],
-    "Down": [[1, "Dairy animal (3)"], [2, "Digit (3)"]]
+    \{"Across": [[1, "Pet (3)"], [3, "See 9-Down (3)"]],
+     "Down": [[1, "Dairy animal (3)"], [2, "Digit (3)"]]}
     """
   solution = `[["C", "?", "?"], ["O", "#", "?"], ["?", "?", "?"]]`
-  expected = """
+  expect run_proofread(ring_file(clues, solution)) == faulty("""
     7 faults:
       row 1, column 2: has no solution (and 5 more like it)
       row 3, column 1: the clue for 3 Across refers to 9 Down, which isn't in the grid
@@ -742,11 +608,7 @@ test "a repeated fault is said once with --proofread too" with scenarios {
     Down:
       1 CO?: Dairy animal (3)
       2 ???: Digit (3)
-    """
-  with_tool(() => {
-    expect run_ring("--proofread", clues, solution)
-      == CommandResult { exit_code: 1, stdout: "{expected}\n" }
-  })
+    """)
 }
 
 test "every misnumbered square is listed, however many are alike" with scenarios {
@@ -754,7 +616,7 @@ test "every misnumbered square is listed, however many are alike" with scenarios
     "puzzle": [[1, 9, 9, 9, 9, 9, 9]], "solution": [["?", "?", "?", "?", "?", "?", "?"]],
     "clues": \{"Across": [[1, "Pet"]]}
     """
-  expected = """
+  expect run_check(file_of(7, 1, members)).stdout.cut_text("\n\n").0 == """
     13 faults:
       row 1, column 1: has no solution (and 6 more like it)
       row 1, column 2: is numbered 9, but no answer begins here
@@ -764,9 +626,6 @@ test "every misnumbered square is listed, however many are alike" with scenarios
       row 1, column 6: is numbered 9, but no answer begins here
       row 1, column 7: is numbered 9, but no answer begins here
     """
-  with_tool(() => {
-    expect run_command("-", input: file_of(7, 1, members)).stdout.cut_text("\n\n").0 == expected
-  })
 }
 
 test "a clue that returns to its first number isn't the clue for the other answer" with scenarios {
@@ -776,7 +635,7 @@ test "a clue that returns to its first number isn't the clue for the other answe
       ["O", "#", "#", "#", "#", "#", "#", "#"]],
     "clues": \{"Across": [\{"numbers": [1, 2, 1, 2], "clue": "Sinatra song"}]}
     """
-  expected = """
+  expect run_proofread(file_of(8, 2, members)) == faulty("""
     1 fault:
       row 1, column 1: 1 Down has no clue
 
@@ -795,11 +654,7 @@ test "a clue that returns to its first number isn't the clue for the other answe
       2 YORK: (see 1 Across)
     Down:
       1 NO: (no clue)
-    """
-  with_tool(() => {
-    expect run_command("--proofread -", input: file_of(8, 2, members))
-      == CommandResult { exit_code: 1, stdout: "{expected}\n" }
-  })
+    """)
 }
 
 test "a clue may return to its first number where only one answer begins" with scenarios {
@@ -808,7 +663,7 @@ test "a clue may return to its first number where only one answer begins" with s
     "clues": \{"Across": [
       \{"number": "1/2/1/2", "clue": "Sinatra song (3,4,3,4)", "answer": "NEW YORK, NEW YORK"}]}
     """
-  expected = """
+  expect run_proofread(file_of(8, 1, members)) == sound("""
     No faults.
 
         1   2   3   4   5   6   7   8
@@ -820,43 +675,25 @@ test "a clue may return to its first number where only one answer begins" with s
     Across:
       1 NEW YORK NEW YORK: Sinatra song (3,4,3,4)
       2 YORK: (see 1 Across)
-    """
-  with_tool(() => {
-    expect run_command("--proofread -", input: file_of(8, 1, members))
-      == CommandResult { stdout: "{expected}\n" }
-  })
+    """)
 }
 
 test "an enumeration is checked if a word processor typed it" with scenarios {
   clues = """
-    "Across": [
+    \{"Across": [
       \{"number": 1, "clue": "Pet", "enumeration": "3–4"},
       \{"number": 3, "clue": "Grief", "enumeration": "1’5"}],
-    "Down": [
+     "Down": [
       \{"number": 1, "clue": "Dairy animal", "enumeration": "1\u{2011}2"},
-      \{"number": 2, "clue": "Digit", "enumeration": "1,\u{a0}2"}]
+      \{"number": 2, "clue": "Digit", "enumeration": "1,\u{a0}2"}]}
     """
-  expected = """
+  expect run_check(ring_file(clues)) == faulty("""
     2 faults:
       row 1, column 1: the clue for 1 Across is enumerated "3–4", but has 3 squares
       row 3, column 1: the clue for 3 Across is enumerated "1’5", but has 3 squares
 
-        1   2   3
-      ┌───┬───┬───┐
-      │1! │   │2  │
-    1 │ C │ A │ T │
-      ├───┼───┼───┤
-      │   │███│   │
-    2 │ O │███│ O │
-      ├───┼───┼───┤
-      │3! │   │   │
-    3 │ W │ O │ E │
-      └───┴───┴───┘
-    ! fault
-    """
-  with_tool(() => {
-    expect run_ring("", clues) == CommandResult { exit_code: 1, stdout: "{expected}\n" }
-  })
+    {ring_drawing(faulty: [1, 3])}
+    """)
 }
 
 test "an enumeration and a length have to break where the answer's words do" with scenarios {
@@ -865,7 +702,7 @@ test "an enumeration and a length have to break where the answer's words do" wit
     "clues": \{"Across": [
       \{"number": 1, "clue": "Treat (5,3)", "answer": "ICE CREAM", "enumeration": "4,4"}]}
     """
-  expected = """
+  expect run_proofread(file_of(8, 1, members)) == faulty("""
     2 faults:
       row 1, column 1: the clue for 1 Across is enumerated "4,4", but gives the answer "ICE CREAM"
       row 1, column 1: the clue for 1 Across is enumerated "5,3", but gives the answer "ICE CREAM"
@@ -879,11 +716,7 @@ test "an enumeration and a length have to break where the answer's words do" wit
 
     Across:
       1 ICECREAM: Treat (5,3)
-    """
-  with_tool(() => {
-    expect run_command("--proofread -", input: file_of(8, 1, members))
-      == CommandResult { exit_code: 1, stdout: "{expected}\n" }
-  })
+    """)
 }
 
 test "word breaks are only checked if there's a number for each word" with scenarios {
@@ -903,7 +736,7 @@ test "word breaks are only checked if there's a number for each word" with scena
       \{"number": 3, "clue": "A clue (7,1)", "answer": "CAT'S EYES", "enumeration": "4-4"},
       \{"number": 4, "clue": "A clue (7,1)", "answer": "ONE-SIDED", "enumeration": "5-3"}]}
     """
-  expected = """
+  expect run_check(file_of(8, 7, members)) == faulty("""
     1 fault:
       row 7, column 1: the clue for 4 Across is enumerated "5-3", but gives the answer "ONE-SIDED"
 
@@ -931,37 +764,22 @@ test "word breaks are only checked if there's a number for each word" with scena
     7 │ O │ N │ E │ S │ I │ D │ E │ D │
       └───┴───┴───┴───┴───┴───┴───┴───┘
     ! fault
-    """
-  with_tool(() => {
-    expect run_command("-", input: file_of(8, 7, members))
-      == CommandResult { exit_code: 1, stdout: "{expected}\n" }
-  })
+    """)
 }
 
 test "a dash or a quotation mark that's written as HTML is read" with scenarios {
   clues = """
-    "Across": [[1, "See 9&ndash;Down"], [3, "Grief (1&rsquo;5)"]],
-    "Down": [
+    \{"Across": [[1, "See 9&ndash;Down"], [3, "Grief (1&rsquo;5)"]],
+     "Down": [
       [1, "&ldquo;Moo&rdquo; sayer&mdash;not 1&ndash;Across (1&ndash;2)"],
-      [2, "Caf&eacute; digit, 9&amp;ndash;Down"]]
+      [2, "Caf&eacute; digit, 9&amp;ndash;Down"]]}
     """
-  expected = """
+  expect run_proofread(ring_file(clues)) == faulty("""
     2 faults:
       row 1, column 1: the clue for 1 Across refers to 9 Down, which isn't in the grid
       row 3, column 1: the clue for 3 Across is enumerated "1’5", but has 3 squares
 
-        1   2   3
-      ┌───┬───┬───┐
-      │1! │   │2  │
-    1 │ C │ A │ T │
-      ├───┼───┼───┤
-      │   │███│   │
-    2 │ O │███│ O │
-      ├───┼───┼───┤
-      │3! │   │   │
-    3 │ W │ O │ E │
-      └───┴───┴───┘
-    ! fault
+    {ring_drawing(faulty: [1, 3])}
 
     Across:
       1 CAT: See 9–Down
@@ -970,14 +788,12 @@ test "a dash or a quotation mark that's written as HTML is read" with scenarios 
       1 COW: “Moo” sayer—not 1–Across (1–2)
         1 Across: CAT
       2 TOE: Caf&eacute; digit, 9&ndash;Down
-    """
-  with_tool(() => {
-    expect run_ring("--proofread", clues) == CommandResult { exit_code: 1, stdout: "{expected}\n" }
-  })
+    """)
 }
 
 test "every void that's only in the solution is listed, however many there are" with scenarios {
-  expected = """
+  squares = (`null "" `.repeat(6) + `"A"`).split(' ').map(square => copy square)
+  expect run_check(row_file(squares)) == faulty("""
     12 faults:
       row 1, column 1: is playable in the puzzle, but a void in the solution
       row 1, column 2: has no solution (and 5 more like it)
@@ -993,24 +809,7 @@ test "every void that's only in the solution is listed, however many there are" 
     1 │ ? │ ? │ ? │ ? │ ? │ ? │ ? │ ? │ ? │ ? │ ? │ ? │ A │
       └───┴───┴───┴───┴───┴───┴───┴───┴───┴───┴───┴───┴───┘
     ? no solution   ! fault
-    """
-  with_tool(() => {
-    expect run_command("-", input: row_file([
-      `null`,
-      `""`,
-      `null`,
-      `""`,
-      `null`,
-      `""`,
-      `null`,
-      `""`,
-      `null`,
-      `""`,
-      `null`,
-      `""`,
-      `"A"`,
-    ])) == CommandResult { exit_code: 1, stdout: "{expected}\n" }
-  })
+    """)
 }
 
 test "the grids' other disagreements are said once, and each set is counted by itself"
@@ -1020,7 +819,7 @@ test "the grids' other disagreements are said once, and each set is counted by i
   members = """
     "puzzle": [[{cells}]], "solution": [[{values}]], "clues": \{"Across": [[1, "Pet"]]}
     """
-  expected = """
+  expect run_check(file_of(25, 1, members)).stdout.cut_text("\n\n").0 == """
     26 faults:
       row 1 of the solution has 19 squares, but the width is 25
       row 1, column 1: is a block in the puzzle, but playable in the solution (and 5 more like it)
@@ -1028,7 +827,4 @@ test "the grids' other disagreements are said once, and each set is counted by i
       row 1, column 3: is a block in the puzzle, but a void in the solution (and 6 more like it)
       row 1, column 20: is playable in the puzzle, but missing from the solution (and 5 more like it)
     """
-  with_tool(() => {
-    expect run_command("-", input: file_of(25, 1, members)).stdout.cut_text("\n\n").0 == expected
-  })
 }
