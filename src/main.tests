@@ -1,7 +1,7 @@
 // Tests of the command itself, which run the real main on a simulated machine. The tests of whole
 // reports are in end_to_end/, by subject, and run it by the `pub` helpers here.
 import server/scenarios { CommandResult, run_command, start_command }
-import ./helpers { file_of }
+import ./helpers { file_of, row_file }
 
 const one_block = file_of(1, 1, `"puzzle": [["#"]], "solution": [["#"]]`)
 
@@ -63,6 +63,33 @@ test "the sample is sound, and all of it is drawn" with scenarios {
     """)
 }
 
+test "a wrapped file is drawn with the styles of both grids" with scenarios {
+  file = file_of(4, 2, """
+    "puzzle": [[1, \{"cell": 0, "style": "gold"}, 2, \{"cell": 0, "value": "O"}],
+      [0, "#", null, null]],
+    "solution": [["A", \{"value": "M", "style": \{"barred": "R"}}, "S", "O"],
+      ["T", "#", null, null]],
+    "clues": \{"Across": [[1, "Morning"], [2, "Thus"]], "Down": [[1, "Located in"]]},
+    "styles": \{"gold": \{"color": "FFD700"}}
+    """)
+  expect run_check("ipuz({file})") == sound("""
+    No faults.
+
+        1   2   3   4
+      ┌───┬───┰───┬───┐
+      │1  │*░░┃2  │*  │
+    1 │ A │░M░┃ S │ O │
+      ├───┼───╀───┴───┘
+      │   │███│
+    2 │ T │███│
+      └───┴───┘
+    ░ highlighted or colored   * see below
+    * row 1, column 2: style "gold"
+    * row 1, column 4: given "O"
+    * style "gold": color "FFD700"
+    """)
+}
+
 test "what wasn't checked is named, and isn't a fault" with scenarios {
   file = one_block.replace(`"puzzle"`, `"saved": [["#"]], "clues": {"Diagonal": []}, "puzzle"`)
   expect run_check(file)
@@ -72,6 +99,21 @@ test "what wasn't checked is named, and isn't a fault" with scenarios {
 test "a faulty crossword exits with 1" with scenarios {
   expect run_check(file_of(1, 1, `"puzzle": [["#"]]`))
     == faulty("1 fault:\n  the file has no solution grid\n\n{drawn}")
+}
+
+test "a grid that doesn't match its dimensions is still drawn" with scenarios {
+  members = `"puzzle": [[1, 0]], "solution": [["H", "I", "T"]], "clues": {"Across": [[1, "Hello"]]}`
+  expect run_check(file_of(3, 1, members)) == faulty("""
+    1 fault:
+      row 1 of the puzzle has 2 squares, but the width is 3
+
+        1   2
+      ┌───┬───┐
+      │1  │   │
+    1 │ H │ I │
+      └───┴───┘
+    * row 1, column 3 (outside the puzzle): solution "T"
+    """)
 }
 
 test "what can't be checked exits with 2" with scenarios {
@@ -85,6 +127,16 @@ test "what can't be checked exits with 2" with scenarios {
 
     expect run_command("").exit_code == 2
     expect run_command("--help").stdout.contains("usage")
+  })
+}
+
+test "another kind of puzzle is refused" with scenarios {
+  file = row_file([`"C"`, `"A"`, `"T"`], `{"number": 1, "clue": "Pet"}`)
+  with_tool(() => {
+    scenarios.write_file("puzzle.ipuz", file.replace("crossword#1", "sudoku#1"))
+    refused = run_command("puzzle.ipuz")
+    expect refused.exit_code == 2 and refused.stdout == ""
+    expect refused.stderr.ends_with("and only crosswords can be checked\n")
   })
 }
 

@@ -1,7 +1,34 @@
 // Whole reports on a clue's `answer`, `enumeration` and `cells`.
 import server/scenarios
-import ../helpers { file_of, ring_drawing, ring_file }
+import ../helpers { file_of, ring_drawing, ring_file, row_file }
 import ../main { faulty, run_check, run_proofread }
+
+test "each wrong detail is a fault, and proofreading repeats none" with scenarios {
+  members = """
+    "puzzle": [[1, \{"cell": 0, "value": "X"}, 0]], "solution": [["C", "A", "T"]],
+    "clues": \{"Across": [\{"number": 1, "clue": "Pet (4)", "answer": "COT", "enumeration": "2,3",
+      "cells": [[1, 1], [1, 2], [1, 3]]}]}
+    """
+  expect run_proofread(file_of(3, 1, members)) == faulty("""
+    5 faults:
+      row 1, column 1: the clue for 1 Across lists cells that aren't its answer's
+      row 1, column 1: the clue for 1 Across gives the answer "COT", but the grid has "CAT"
+      row 1, column 1: the clue for 1 Across is enumerated "2,3", but has 3 squares
+      row 1, column 1: the clue for 1 Across is enumerated "4", but has 3 squares
+      row 1, column 2: is given as "X", but its solution is "A"
+
+        1   2   3
+      ┌───┬───┬───┐
+      │1! │*! │   │
+    1 │ C │ A │ T │
+      └───┴───┴───┘
+    * see below   ! fault
+    * row 1, column 2: given "X"
+
+    Across:
+      1 CAT: Pet (4)
+    """)
+}
 
 test "an enumeration is checked if a word processor typed it" with scenarios {
   clues = """
@@ -88,6 +115,23 @@ test "word breaks are only checked if there's a number for each word" with scena
       │4! │   │   │   │   │   │   │   │
     7 │ O │ N │ E │ S │ I │ D │ E │ D │
       └───┴───┴───┴───┴───┴───┴───┴───┘
+    ! fault
+    """)
+}
+
+test "an answer or an enumeration isn't HTML" with scenarios {
+  clue = `{"number": 1, "clue": "Scan", "answer": "X&ndash;RAY", "enumeration": "1&ndash;3"}`
+  expect run_check(row_file([`"X"`, `"R"`, `"A"`, `"Y"`], clue)) == faulty("""
+    1 fault:
+      row 1, column 1: the clue for 1 Across gives the answer "X&ndash;RAY", but the grid has "XRAY"
+
+    Not checked: the enumeration in clue 1 in the Across list.
+
+        1   2   3   4
+      ┌───┬───┬───┬───┐
+      │1! │   │   │   │
+    1 │ X │ R │ A │ Y │
+      └───┴───┴───┴───┘
     ! fault
     """)
 }

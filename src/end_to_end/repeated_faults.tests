@@ -160,6 +160,29 @@ test "the grids' other disagreements are said once, and each set is counted by i
     """
 }
 
+test "six needless numbers are listed one by one" with scenarios {
+  members = """
+    "puzzle": [[1, 9, 9, 9, 9, 9, 9]], "solution": [["K", "I", "T", "T", "E", "N", "S"]],
+    "clues": \{"Across": [[1, "Pets"]]}
+    """
+  expect run_check(file_of(7, 1, members)) == faulty("""
+    6 faults:
+      row 1, column 2: is numbered 9, but no answer begins here
+      row 1, column 3: is numbered 9, but no answer begins here
+      row 1, column 4: is numbered 9, but no answer begins here
+      row 1, column 5: is numbered 9, but no answer begins here
+      row 1, column 6: is numbered 9, but no answer begins here
+      row 1, column 7: is numbered 9, but no answer begins here
+
+        1   2   3   4   5   6   7
+      ┌───┬───┬───┬───┬───┬───┬───┐
+      │1  │!  │!  │!  │!  │!  │!  │
+    1 │ K │ I │ T │ T │ E │ N │ S │
+      └───┴───┴───┴───┴───┴───┴───┘
+    ! fault
+    """)
+}
+
 test "every misnumbered square is listed, however many are alike" with scenarios {
   members = """
     "puzzle": [[1, 9, 9, 9, 9, 9, 9]], "solution": [["?", "?", "?", "?", "?", "?", "?"]],

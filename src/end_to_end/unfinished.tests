@@ -1,7 +1,7 @@
 // Whole reports on unfinished puzzles: placeholders in the solution, and blank clues.
 import server/scenarios
 import ../helpers { file_of, row_file }
-import ../main { faulty, run_check, sound }
+import ../main { faulty, run_check, run_proofread, sound }
 
 test "a half-filled grid doesn't pass" with scenarios {
   expect run_check(row_file([`"C"`, `"?"`, `"?"`])) == faulty("""
@@ -87,6 +87,24 @@ test "a slightly miswritten mark isn't a letter" with scenarios {
     """)
 }
 
+test "a miswritten block is a block in the solution, but a label in the puzzle" with scenarios {
+  members = """
+    "puzzle": [[1, 0, "# "]], "solution": [["H", "I", "# "]], "clues": \{"Across": [[1, "Hello"]]}
+    """
+  expect run_check(file_of(3, 1, members)) == faulty("""
+    2 faults:
+      row 1, column 3: is labeled "# ", but no answer begins here
+      row 1, column 3: is playable in the puzzle, but a block in the solution
+
+        1   2   3
+      ┌───┬───┬───┐
+      │1  │   │!  │
+    1 │ H │ I │ ? │
+      └───┴───┴───┘
+    ? no solution   ! fault
+    """)
+}
+
 fn two_by_two(across: Str, down: Str) -> Text {
   file_of(2, 2, """
     "puzzle": [[1, 2], [3, 0]], "solution": [["A", "T"], ["N", "O"]],
@@ -130,5 +148,31 @@ test "a clue that's an image, or only looks like a tag, isn't blank" with scenar
       │3  │   │
     2 │ N │ O │
       └───┴───┘
+    """)
+}
+
+test "a clue whose text shows nothing is its image, if it has one" with scenarios {
+  across = `[{"number": "1/1", "clue": "&shy;<i></i>", "image": "a.png"}, [3, "Nay"]]`
+  down = `[{"number": 2, "clue": "&nbsp;", "image": " "}]`
+  expect run_proofread(two_by_two(across, down)) == faulty("""
+    1 fault:
+      row 1, column 2: the clue for 2 Down is blank
+
+        1   2
+      ┌───┬───┐
+      │1  │2! │
+    1 │ A │ T │
+      ├───┼───┤
+      │3  │   │
+    2 │ N │ O │
+      └───┴───┘
+    ! fault
+
+    Across:
+      1 AT AN: [image]
+      3 NO: Nay
+    Down:
+      1 AN: (see 1 Across)
+      2 TO: (blank)
     """)
 }
