@@ -9,19 +9,19 @@ const tag_name_ends = ascii_set(" \t\n\u{c}\r/")
 type Markup = nothing | character(Char) | image
 
 // This stops at the first thing that shows, so it searches past an unclosed "<" only once.
-pub fn is_blank(html: Str) -> Bool {
+pub fn shows_anything(html: Str) -> Bool {
   claim terminates
 
   var rest = trim_invisible(html)
   while not rest.is_empty() {
     decreases rest.size
 
-    (markup, after) = split_tag(rest) else split_reference(rest) else return false
-    if markup is :image or (markup is :character(c) and not shows_nothing(c)) { return false }
+    (markup, after) = split_tag(rest) else split_reference(rest) else return true
+    if markup is :image or (markup is :character(c) and not shows_nothing(c)) { return true }
     rest = trim_invisible(after)
   }
 
-  true
+  false
 }
 
 // A clue's words, on one line. They're empty just if the clue is blank.

@@ -42,7 +42,7 @@ spec fn can_be_mentioned(link: Link, answers: Map<Entry, Answer>) -> Bool {
 
 // A clue isn't blank, and every answer that it names is in the grid.
 spec fn is_answered(clue: Clue, answers: Map<Entry, Answer>) -> Bool {
-  not clue.is_blank
+  (clue.html is not none or clue.has_image)
     and answers.has(clue.entry)
     and (every index in 0..clue.continued.size { answers.has(further_entry(clue, index, answers)) })
     and every link in clue.references { can_be_mentioned(link, answers) }
@@ -262,7 +262,7 @@ fn clue_problems(
     if not answers.has(entry) { problems.push(missing_reference(clue, "{entry}")) }
   }
 
-  if clue.is_blank { problems.push("the clue for {clue.entry} is blank") }
+  if clue.is_blank() { problems.push("the clue for {clue.entry} is blank") }
   problems
 }
 

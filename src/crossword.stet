@@ -37,10 +37,9 @@ pub data Clue {
   place: Text,  // Where it is in the file, such as "clue 2 in the Across list".
   entry: Entry,
   continued: List<Link>,   // The further answers that it's the clue for.
-  references: List<Link>,  // The answers that it only mentions.
-  html: Text,              // It's empty if it would show nothing.
+  references: List<Link>,  // The answers that it refers to, without being their clue.
+  html: Text?,             // Its text, unless that shows nothing.
   has_image: Bool,
-  is_blank: Bool,
   answer: Text?,
   enumeration: Enumeration?,
   cells: List<(Int, Int)>?,  // Each is a column and a row.
@@ -55,7 +54,10 @@ pub data Crossword {
   named_styles: Map<Text, Style>,
 }
 
-pub fn Clue.words(self) -> Text { clue_html.words(@html, @has_image) }
+// A blank clue shows the solver nothing.
+pub fn Clue.is_blank(self) -> Bool { @html is none and not @has_image }
+
+pub fn Clue.words(self) -> Text { clue_html.words(@html else "", @has_image) }
 
 pub fn Solution.values(self, direction: Direction) -> [Text] {
   match direction {

@@ -173,6 +173,8 @@ fn Reader.read_given(edit self, node: Node, at: Position) -> Text? {
   if @is_empty_mark(value) { none } else { value }
 }
 
+// A mark has to be exact here, on purpose. A miswritten one such as "# " becomes a label, which is
+// reported. The solution grid's `meaning_of_text` is looser, since there it would pass as a letter.
 fn Reader.read_plain_cell(edit self, node: Node, at: Position) -> Cell {
   match node.value() {
     :missing => Cell { kind: :playable }

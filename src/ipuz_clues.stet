@@ -42,25 +42,29 @@ fn Reader.read_clue(edit self, node: Node, direction: Direction, place: Str) -> 
     return none
   }
 
-  var html = scalar(text) else ""
-  shows_nothing = clue_html.is_blank(html)
-  if shows_nothing { html.clear() }
-  has_image = not is_blank(node.at("image"))
   Clue {
     place,
     entry: Entry { number: first.number, direction },
     continued: merged(numbers[1..], @read_links(node.at("continued"), place)),
     references: @read_links(node.at("references"), place),
-    html,
-    has_image,
-    is_blank: shows_nothing and not has_image,
+    html: visible_html(text),
+    has_image: visible_text(node.at("image")) is not none,
     answer: @read_optional_text(node.at("answer"), "an answer in {place}"),
     enumeration: @read_enumeration(node.at("enumeration"), place),
     cells: @read_coordinates(node.at("cells"), place),
   }
 }
 
-fn is_blank(node: Node) -> Bool { is_invisible(scalar(node) else "") }
+// HTML that shows nothing is the same as none, so it's dropped here and never scanned again.
+fn visible_html(node: Node) -> Text? {
+  html = try scalar(node)
+  if clue_html.shows_anything(html) { html } else { none }
+}
+
+fn visible_text(node: Node) -> Text? {
+  text = try scalar(node)
+  if is_invisible(text) { none } else { text }
+}
 
 const number_separators = ascii_set("/,& ")
 
@@ -145,7 +149,7 @@ fn link_in(node: Node) -> Link? {
 // Some programs write an empty text for a field that they have no value for.
 fn Reader.read_optional_text(edit self, node: Node, what: Str) -> Text? {
   if node.has_value() and scalar(node) is none { @cannot_read(none, what, node) }
-  if is_blank(node) { none } else { scalar(node) }
+  visible_text(node)
 }
 
 // Unlike a length, an enumeration may have any ASCII around its numbers, as in "(3/4)".

@@ -69,6 +69,9 @@ fn Reader.meaning_of(self, node: Node) -> Meaning {
   }
 }
 
+// A miswritten mark such as "# " counts as the mark, on purpose, or it would pass as a letter. The
+// puzzle grid's `read_plain_cell` is exact, since there it's reported as a label.
+//
 // `number` is the text's value, if the file wrote it as a JSON number.
 fn Reader.meaning_of_text(self, text: Str, number: Unbounded?) -> Meaning {
   from text

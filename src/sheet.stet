@@ -90,7 +90,7 @@ fn item_of(clue: Clue, answers: Map<Entry, Answer>) -> Item {
   referenced = clue.references.map(link => resolve(link, clue, answers))
   Item {
     parts: entries_of(clue, answers),
-    words: if clue.is_blank { "(blank)" } else { words },
+    words: if clue.is_blank() { "(blank)" } else { words },
     cited: Set.of(mentioned + referenced).keys(),
   }
 }
