@@ -1,30 +1,10 @@
 // Compares what a clue says of its answer, by `answer`, `enumeration` and `cells`, with the grid.
-import text_search
 import unicode
 import ./clue_words
 import ./crossword { Clue, Crossword, Entry, Enumeration }
 import ./faults { quoted }
 import ./grid { Answer }
-import ./visible
-
-// The work of trying every choice of values grows with how far their lengths can differ. This is
-// the most, in letters, between the shortest and the longest spelling of a clue's answer.
-const max_leeway = 100
-
-// Any leeway that's over the limit counts as one over.
-type Leeway = Int where 0 <= it <= max_leeway + 1
-
-// The letters that one square may have, or that a run of squares with no alternatives has.
-data Choices { letters: Set<List<u8>>, sizes: Set<Size> }
-
-// What the solution grid has along one answer.
-data Spelling {
-  choices: List<Choices>,
-  text: Text,                       // Each square's first value.
-  fixed_count: Size,                // The letters in the squares whose values all have as many.
-  varying_counts: List<Set<Size>>,  // How many letters each of the other squares may have.
-  leeway: Leeway,
-}
+import ./spelling { Spelling, letters_of, max_leeway }
 
 type Origin = Int where 0 <= it <= 1
 
@@ -37,7 +17,7 @@ pub type Checker {
 pub fn Checker.new(crossword: Crossword, answers: Map<Entry, Answer>) -> Checker {
   var spellings = Map<Answer, Spelling>()
   for _, answer in answers {
-    if spelling_of(answer, crossword) is some(spelling) { spellings[answer] = spelling }
+    if Spelling.of(answer, crossword) is some(found) { spellings[answer] = found }
   }
 
   Checker { origin: origin_of(crossword.clues, answers), spellings }
@@ -153,57 +133,13 @@ fn Checker.are_cells_of(self, parts: [Answer], cells: [(Int, Int)]) -> Bool {
       == parts.flat_map(part => part.squares().map(at => (at.column + @origin, at.row + @origin)))
 }
 
-fn spelling_of(answer: Answer, crossword: Crossword) -> Spelling? {
-  var choices = List<Choices>(), run = "", text = "", fixed = ""
-  var varying_counts = List<Set<Size>>(), leeway: Leeway = 0
-  for at in answer.squares() {
-    values = (try crossword.solution_at(at)).values(answer.direction)
-    first = try values.first()
-    text.add(first)
-
-    letters = values.map(value => letters_of(value))
-    if letters.all(other => other == letters[0]) {
-      run.add(letters[0])
-    } else {
-      choices += [choices_of([replace(edit run, "")]), choices_of(letters)]
-    }
-
-    counts = values.map(value => letter_count(value))
-    if spread(counts) == 0 { fixed.add(first) } else { varying_counts.push(Set.of(counts)) }
-
-    widest = max(spread(counts), spread(letters.map(other => other.char_count())))
-    leeway = (leeway + widest).clamp(0, max_leeway + 1)
-  }
-
-  choices.push(choices_of([run]))
-  Spelling { choices, text, fixed_count: letter_count(fixed), varying_counts, leeway }
-}
-
-fn choices_of(letters: [Text]) -> Choices {
-  Choices {
-    letters: Set.of(letters.map(text => copy text.bytes)),
-    sizes: Set.of(letters.map(text => text.size)),
-  }
-}
-
-fn spread(counts: [Size]) -> Int { (counts.max() else 0) - (counts.min() else 0) }
-
 // Whether some choice of one value from each square has this many letters.
 fn Checker.can_count(self, parts: [Answer], total: i128) -> Bool {
   require parts.all(part => @spellings.has(part))
 
   var left = Set.of([Size.of(total) else return false])
-  for part in parts {
-    left = left_after([@spellings[part].fixed_count], left)
-    for counts in @spellings[part].varying_counts { left = left_after(counts.keys(), left) }
-  }
-
+  for part in parts { left = @spellings[part].letters_left(left) }
   left.has(0)
-}
-
-// How many letters may be left after taking away one of `counts`.
-fn left_after(counts: [Size], left: Set<Size>) -> Set<Size> {
-  Set.of(counts.flat_map(count => left.filter_map(letters => Size.of(letters - count))))
 }
 
 // Whether some choice of one value from each square spells the answer.
@@ -213,47 +149,9 @@ fn Checker.can_spell(self, parts: [Answer], answer: Str) -> Bool {
   wanted = letters_of(answer)
   var ends = Set.of([0])
   for part in parts {
-    for choices in @spellings[part].choices {
-      ends = ends_after(choices, wanted, ends)
-      if ends.is_empty() { return false }
-    }
+    ends = @spellings[part].ends_in(wanted, ends)
+    if ends.is_empty() { return false }
   }
 
   ends.has(wanted.size)
 }
-
-// How much of `wanted` can be spelled after one more square, given how much could be before it.
-fn ends_after(choices: Choices, wanted: [u8], ends: Set<Int>) -> Set<Int> {
-  require ends.all(end => 0 <= end <= wanted.size)
-  claim result.all(end => 0 <= end <= wanted.size)
-
-  var next = Set<Int>()
-  for size in choices.sizes {
-    for end in ends {
-      if size <= wanted.size - end and choices.letters.has(wanted[end..end + size]) {
-        next.add(end + size)
-      }
-    }
-  }
-
-  next
-}
-
-// A letter such as ß counts as one, though it's compared as two.
-fn letter_count(text: Str) -> Size {
-  unicode.graphemes(text).filter(grapheme => not letters_of(grapheme).is_empty()).size
-}
-
-// A grid drops an answer's case, spaces and punctuation, and usually its accents.
-fn letters_of(text: Str) -> Text {
-  var letters = ""
-  for c in unicode.nfd(text_search.fold(unicode.fold_full(text))).chars {
-    is_accent = c is '\u{300}'..='\u{36f}'  // Folding leaves a few, as on й and ἀ.
-    is_punctuation = unicode.category(c).label.starts_with("P")
-    if not (is_accent or is_punctuation or visible.shows_nothing(c)) { letters.push_char(c) }
-  }
-
-  letters
-}
-
-expect letters_of("Café-au lait, l’Été & ♥") == "cafeaulaitlete♥"

@@ -16,35 +16,35 @@ data Item {
 pub fn lines(crossword: Crossword, answers: [Answer]) -> List<Text> {
   // No item is lost on the way to the sheet.
   claim every item in items_of(crossword.clues, index_by_entry(answers)) {
-    result.has(item.line(spellings_of(index_by_entry(answers), crossword)))
+    result.has(item.line(answer_texts(index_by_entry(answers), crossword)))
   }
 
   by_entry = index_by_entry(answers)
-  spellings = spellings_of(by_entry, crossword)
+  texts = answer_texts(by_entry, crossword)
   items = items_of(crossword.clues, by_entry).sorted_by(item => item.parts[0].number)
-  section(:across, items, spellings) + section(:down, items, spellings)
+  section(:across, items, texts) + section(:down, items, texts)
 }
 
-fn section(direction: Direction, items: [Item], spellings: Map<Entry, Text>) -> List<Text> {
+fn section(direction: Direction, items: [Item], texts: Map<Entry, Text>) -> List<Text> {
   claim every item in items {
-    if item.parts[0].direction == direction { result.has(item.line(spellings)) }
+    if item.parts[0].direction == direction { result.has(item.line(texts)) }
   }
 
   var listed = List<Text>()
   for item in items {
     if item.parts[0].direction != direction { continue }
     if listed.is_empty() { listed.push("{direction.title}:") }
-    listed.push(item.line(spellings))
+    listed.push(item.line(texts))
     for entry in item.cited {
-      if spellings.get(entry) is some(spelling) { listed.push("    {entry}: {spelling}") }
+      if texts.get(entry) is some(text) { listed.push("    {entry}: {text}") }
     }
   }
 
   listed
 }
 
-fn Item.line(self, spellings: Map<Entry, Text>) -> Text {
-  spelled = @parts.map(part => copy (spellings.get(part) else "(not in the grid)"))
+fn Item.line(self, texts: Map<Entry, Text>) -> Text {
+  spelled = @parts.map(part => copy (texts.get(part) else "(not in the grid)"))
   "  {@parts[0].number} {spelled.join(" ")}: {@words}"
 }
 
@@ -95,17 +95,18 @@ fn item_of(clue: Clue, answers: Map<Entry, Answer>) -> Item {
   }
 }
 
-// Each answer is spelled just once, since clues may name a long one any number of times.
-fn spellings_of(answers: Map<Entry, Answer>, crossword: Crossword) -> Map<Entry, Text> {
+// Each answer is written out just once, since clues may name a long one any number of times.
+fn answer_texts(answers: Map<Entry, Answer>, crossword: Crossword) -> Map<Entry, Text> {
   claim every entry: Entry { result.has(entry) == answers.has(entry) }
-  claim every entry, answer in answers { result[entry] == spelling_of(answer, crossword) }
+  claim every entry, answer in answers { result[entry] == answer_text(answer, crossword) }
 
-  var spellings = Map<Entry, Text>()
-  for entry, answer in answers { spellings[entry] = spelling_of(answer, crossword) }
-  spellings
+  var texts = Map<Entry, Text>()
+  for entry, answer in answers { texts[entry] = answer_text(answer, crossword) }
+  texts
 }
 
-fn spelling_of(answer: Answer, crossword: Crossword) -> Text {
+// An answer as the sheet shows it, with each square's whole value.
+fn answer_text(answer: Answer, crossword: Crossword) -> Text {
   var text = ""
   for at in answer.squares() {
     values = if crossword.solution_at(at) is some(square) {
