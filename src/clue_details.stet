@@ -1,4 +1,5 @@
-// Compares what a clue says of its answer, by `answer`, `enumeration` and `cells`, with the grid.
+// Compares what a clue says of its answer with the grid: its `answer`, `enumeration` and `cells`,
+// and the length that proofreading finds at the end of its words.
 import unicode
 import ./clue_words
 import ./crossword { Clue, Crossword, Entry, Enumeration }
@@ -47,52 +48,71 @@ pub fn Checker.problems(self, clue: Clue, parts: [Answer]) -> List<Text> {
     found.push("the clue for {clue.entry} lists cells that aren't its answer's")
   }
 
-  found + @letter_problems(clue.entry, parts, clue.answer, clue.enumeration)
+  found + @letter_problems(clue, parts)
 }
 
-// Compares what the clue for `entry` says of its letters with the solution.
-pub fn Checker.letter_problems(
-  self,
-  entry: Entry,
-  parts: [Answer],
-  answer: Text?,
-  enumeration: Enumeration?,
-) -> List<Text> {
-  claim if result.is_empty() and enumeration is some(given) { @allows(parts, given.lengths) }
-
-  if answer is none and enumeration is none { return [] }
-
-  // A square with no solution has a fault of its own.
-  if not parts.all(part => @spellings.has(part)) { return [] }
-  if parts.sum(part => i128(@spellings[part].leeway)) > max_leeway {
-    return [
-      "the clue for {entry} can't be checked, since its answer's length varies by over {max_leeway} letters",
-    ]
-  }
+// Compares a clue's `answer` and `enumeration` with the solution.
+fn Checker.letter_problems(self, clue: Clue, parts: [Answer]) -> List<Text> {
+  if clue.answer is none and clue.enumeration is none { return [] }
+  if not @is_solved(parts) { return [] }  // A square with no solution has a fault of its own.
+  if @leeway_problem(clue, parts) is some(problem) { return [problem] }
 
   var found = List<Text>()
-  answer_fits = answer is some(given) and @can_spell(parts, given)
-  if answer is some(given) and not answer_fits {
-    spelled = parts.map(part => quoted(@spellings[part].text)).join(" and ")
-    found.push("the clue for {entry} gives the answer {quoted(given)}, but the grid has {spelled}")
-  }
+  wrong_answer = @answer_problem(clue, parts)
+  if wrong_answer is some(problem) { found.push(problem) }
 
-  // Where a square holds several letters, setters count either the squares or the letters.
-  if enumeration is some(given) {
-    total = total_of(given.lengths)
-    squares = square_count(parts)
-    if total != squares and not @can_count(parts, total) {
-      found.push(
-        "the clue for {entry} is enumerated {quoted(given.text)}, but has {squares} squares"
-      )
-    } else if answer_fits and answer is some(words) and breaks_differ(words, given.lengths) {
-      found.push(
-        "the clue for {entry} is enumerated {quoted(given.text)}, but gives the answer {quoted(words)}"
-      )
-    }
+  enumeration = clue.enumeration else return found
+  if @sum_problem(clue, enumeration, parts) is some(problem) { return found + [problem] }
+  if wrong_answer is none and breaks_problem(clue, enumeration) is some(problem) {
+    found.push(problem)
   }
 
   found
+}
+
+// A length gets the fault that the same `enumeration` would.
+pub fn Checker.length_problem(self, clue: Clue, length: Enumeration, parts: [Answer]) -> Text? {
+  claim if result is none { @allows(parts, length.lengths) }
+
+  if not @is_solved(parts) { return none }
+  if @leeway_problem(clue, parts) is some(problem) { return problem }
+  if @sum_problem(clue, length, parts) is some(problem) { return problem }
+
+  wrong_breaks = try breaks_problem(clue, length)
+  if @can_spell(parts, try clue.answer) { wrong_breaks } else { none }
+}
+
+// This has to come before the other checks, which would take too long if it finds anything.
+fn Checker.leeway_problem(self, clue: Clue, parts: [Answer]) -> Text? {
+  require @is_solved(parts)
+
+  if @leeway(parts) <= max_leeway { return none }
+  "the clue for {clue.entry} can't be checked, since its answer's length varies by over {max_leeway} letters"
+}
+
+fn Checker.answer_problem(self, clue: Clue, parts: [Answer]) -> Text? {
+  require @is_solved(parts)
+
+  given = try clue.answer
+  if @can_spell(parts, given) { return none }
+  "the clue for {clue.entry} gives the answer {quoted(given)}, but the grid has {@describe(parts)}"
+}
+
+// Where a square holds several letters, setters count either the squares or the letters.
+fn Checker.sum_problem(self, clue: Clue, given: Enumeration, parts: [Answer]) -> Text? {
+  require @is_solved(parts)
+
+  total = total_of(given.lengths)
+  squares = square_count(parts)
+  if total == squares or @can_count(parts, total) { return none }
+  "the clue for {clue.entry} is enumerated {quoted(given.text)}, but has {squares} squares"
+}
+
+// This is only a fault if the clue's `answer` and these numbers each fit the grid.
+fn breaks_problem(clue: Clue, given: Enumeration) -> Text? {
+  words = try clue.answer
+  if not breaks_differ(words, given.lengths) { return none }
+  "the clue for {clue.entry} is enumerated {quoted(given.text)}, but gives the answer {quoted(words)}"
 }
 
 // Whether these lengths share out an answer's characters among its words, but wrongly. Any others,
@@ -133,9 +153,26 @@ fn Checker.are_cells_of(self, parts: [Answer], cells: [(Int, Int)]) -> Bool {
       == parts.flat_map(part => part.squares().map(at => (at.column + @origin, at.row + @origin)))
 }
 
+// Whether every square of these answers has a solution.
+fn Checker.is_solved(self, parts: [Answer]) -> Bool { parts.all(part => @spellings.has(part)) }
+
+// How many letters their longest spelling has over their shortest, if that's within the limit.
+fn Checker.leeway(self, parts: [Answer]) -> i128 {
+  require @is_solved(parts)
+
+  parts.sum(part => i128(@spellings[part].leeway))
+}
+
+// The answers as a fault quotes them, such as `"CAT" and "WOE"`.
+fn Checker.describe(self, parts: [Answer]) -> Text {
+  require @is_solved(parts)
+
+  parts.map(part => quoted(@spellings[part].text)).join(" and ")
+}
+
 // Whether some choice of one value from each square has this many letters.
 fn Checker.can_count(self, parts: [Answer], total: i128) -> Bool {
-  require parts.all(part => @spellings.has(part))
+  require @is_solved(parts)
 
   var left = Set.of([Size.of(total) else return false])
   for part in parts { left = @spellings[part].letters_left(left) }
@@ -144,7 +181,7 @@ fn Checker.can_count(self, parts: [Answer], total: i128) -> Bool {
 
 // Whether some choice of one value from each square spells the answer.
 fn Checker.can_spell(self, parts: [Answer], answer: Str) -> Bool {
-  require parts.all(part => @spellings.has(part))
+  require @is_solved(parts)
 
   wanted = letters_of(answer)
   var ends = Set.of([0])

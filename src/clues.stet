@@ -284,7 +284,7 @@ fn wording_problems(
     entries = entries_of(clue, answers)
     if entries.all(entry => answers.has(entry)) {
       parts = entries.map(entry => answers[entry])
-      problems += details.letter_problems(clue.entry, parts, clue.answer, length)
+      if details.length_problem(clue, length, parts) is some(problem) { problems.push(problem) }
     }
 
     if before.is_empty() { problems.push("the clue for {clue.entry} has only a length") }
