@@ -1,5 +1,6 @@
 // Runs every check on a file, and words the result.
 import printf
+import ./answer_key { index_by_entry }
 import ./checks
 import ./clue_details
 import ./clues
@@ -63,7 +64,7 @@ pub fn check(source: [u8], should_proofread: Bool = false) -> Report fails ipuz.
   claim if succeeds and result.faults.is_empty() and ipuz.read(source) returns read {
     own = read.crossword.grid()
     read.faults.is_empty()
-      and is_sound(read.crossword, own, own.numbers(), clues.index_by_entry(own.answers()))
+      and is_sound(read.crossword, own, own.numbers(), index_by_entry(own.answers()))
   }
 
   // A file only passes proofreading if its clues' lengths fit and their mentions are in the grid.
@@ -78,7 +79,7 @@ pub fn check(source: [u8], should_proofread: Bool = false) -> Report fails ipuz.
   claim if not should_proofread and ipuz.read(source) returns read {
     own = read.crossword.grid()
     if read.faults.is_empty()
-        and is_sound(read.crossword, own, own.numbers(), clues.index_by_entry(own.answers()))
+        and is_sound(read.crossword, own, own.numbers(), index_by_entry(own.answers()))
         and read.crossword.clues.all(clue => not clue_details.has_details(clue)) {
       succeeds and result.faults.is_empty()
     }
@@ -167,7 +168,7 @@ fn disagreements(crossword: Crossword, grid: Grid, should_proofread: Bool) -> Li
   }
 
   claim if result.is_empty() {
-    is_sound(crossword, grid, grid.numbers(), clues.index_by_entry(grid.answers()))
+    is_sound(crossword, grid, grid.numbers(), index_by_entry(grid.answers()))
   }
 
   claim if result.is_empty() and should_proofread {
@@ -184,7 +185,7 @@ fn disagreements(crossword: Crossword, grid: Grid, should_proofread: Bool) -> Li
   }
 
   claim if not should_proofread
-      and is_sound(crossword, grid, grid.numbers(), clues.index_by_entry(grid.answers()))
+      and is_sound(crossword, grid, grid.numbers(), index_by_entry(grid.answers()))
       and crossword.clues.all(clue => not clue_details.has_details(clue)) {
     result.is_empty()
   }

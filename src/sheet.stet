@@ -1,6 +1,7 @@
 // The proof sheet, which sets each clue beside its answer.
+import ./answer_key { index_by_entry }
 import ./clue_words
-import ./clues { entries_of, index_by_entry, resolve }
+import ./clues { entries_of, resolve }
 import ./crossword { Clue, Crossword, Entry }
 import ./grid { Answer, Direction }
 
@@ -49,19 +50,19 @@ fn Item.line(self, texts: Map<Entry, Text>) -> Text {
 }
 
 // The clues in the file's order, and then the answers that have none of their own.
-fn items_of(clues: [Clue], answers: Map<Entry, Answer>) -> List<Item> {
+fn items_of(clues: [Clue], by_entry: Map<Entry, Answer>) -> List<Item> {
   // Each clue comes just once, beside its own answer.
   claim result.size >= clues.size
   claim every index, clue in clues {
-    result[index] == item_of(clue, answers) and result[index].parts[0] == clue.entry
+    result[index] == item_of(clue, by_entry) and result[index].parts[0] == clue.entry
   }
 
   claim every item in result[clues.size..] { not clues.any(clue => clue.entry == item.parts[0]) }
 
   // No answer is left out.
-  claim every entry, _ in answers { result.any(item => item.parts[0] == entry) }
+  claim every entry, _ in by_entry { result.any(item => item.parts[0] == entry) }
 
-  var items = clues.map(clue => item_of(clue, answers))
+  var items = clues.map(clue => item_of(clue, by_entry))
   var continued_from = Map<Entry, Entry>()
   for item in items {
     for part in item.parts[1..] {
@@ -70,7 +71,7 @@ fn items_of(clues: [Clue], answers: Map<Entry, Answer>) -> List<Item> {
   }
 
   clued = Set.of(clues.map(clue => clue.entry))
-  for entry, _ in answers {
+  for entry, _ in by_entry {
     if clued.has(entry) { continue }
     words: Text = if continued_from.get(entry) is some(first) {
       "(see {first})"
@@ -84,24 +85,24 @@ fn items_of(clues: [Clue], answers: Map<Entry, Answer>) -> List<Item> {
   items
 }
 
-fn item_of(clue: Clue, answers: Map<Entry, Answer>) -> Item {
+fn item_of(clue: Clue, by_entry: Map<Entry, Answer>) -> Item {
   words = clue.words()
   mentioned = clue_words.mentions(words).filter_map(mention => mention.entry())
-  referenced = clue.references.map(link => resolve(link, clue, answers))
+  referenced = clue.references.map(link => resolve(link, clue, by_entry))
   Item {
-    parts: entries_of(clue, answers),
+    parts: entries_of(clue, by_entry),
     words: if clue.is_blank() { "(blank)" } else { words },
     cited: Set.of(mentioned + referenced).keys(),
   }
 }
 
 // Each answer is written out just once, since clues may name a long one any number of times.
-fn answer_texts(answers: Map<Entry, Answer>, crossword: Crossword) -> Map<Entry, Text> {
-  claim every entry: Entry { result.has(entry) == answers.has(entry) }
-  claim every entry, answer in answers { result[entry] == answer_text(answer, crossword) }
+fn answer_texts(by_entry: Map<Entry, Answer>, crossword: Crossword) -> Map<Entry, Text> {
+  claim every entry: Entry { result.has(entry) == by_entry.has(entry) }
+  claim every entry, answer in by_entry { result[entry] == answer_text(answer, crossword) }
 
   var texts = Map<Entry, Text>()
-  for entry, answer in answers { texts[entry] = answer_text(answer, crossword) }
+  for entry, answer in by_entry { texts[entry] = answer_text(answer, crossword) }
   texts
 }
 
