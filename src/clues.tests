@@ -142,13 +142,13 @@ test "a linked clue is for just the answers that it names, and the others have n
   }
 }
 
-test "a mention with no direction may be of either answer, or the clue's own" {
+test "a reference with no direction may be to either answer, or the clue's own" {
   clue = `{"number": 3, "references": [{"number": 1}, {"number": 2}, {"number": 3}], "clue": "b"}`
   expect faults_with("\{\"Across\": [[1, \"a\"], {clue}], \"Down\": [[1, \"c\"], [2, \"d\"]]}")
     == []
 }
 
-test "a mention isn't a clue" {
+test "a reference isn't a clue" {
   clue = `{"number": 1, "references": [{"direction": "Across", "number": 3}], "clue": "a"}`
   expect faults_with("\{\"Across\": [{clue}], \"Down\": [[1, \"b\"], [2, \"c\"]]}")
     == ["row 3, column 1: 3 Across has no clue"]

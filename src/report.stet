@@ -8,7 +8,9 @@ import ./crossword { Crossword, Entry }
 import ./faults { Fault }
 import ./grid { Answer, Grid, Position }
 import ./ipuz
+import ./matching
 import ./picture
+import ./proofread
 import ./sheet
 
 pub data Report {
@@ -29,7 +31,7 @@ spec fn is_sound(
     and crossword.solution is not none
     and (every at: Position { not checks.is_misnumbered(crossword, numbers, at) })
     and (every at: Position { not checks.is_unsolved(crossword, grid, at) })
-    and clues.are_matched(crossword.clues, answers)
+    and matching.are_matched(crossword.clues, answers)
 }
 
 // A disagreement with the grid that's found without proofreading.
@@ -72,7 +74,7 @@ pub fn check(source: [u8], should_proofread: Bool = false) -> Report fails ipuz.
       and succeeds
       and result.faults.is_empty()
       and ipuz.read(source) returns read {
-    clues.are_well_worded(read.crossword, read.crossword.grid().answers())
+    proofread.are_well_worded(read.crossword, read.crossword.grid().answers())
   }
 
   // A sound file passes, if its clues give no answer, enumeration or cells, which could be wrong.
@@ -172,7 +174,7 @@ fn disagreements(crossword: Crossword, grid: Grid, should_proofread: Bool) -> Li
   }
 
   claim if result.is_empty() and should_proofread {
-    clues.are_well_worded(crossword, grid.answers())
+    proofread.are_well_worded(crossword, grid.answers())
   }
 
   // Proofreading only adds to the faults.

@@ -1,9 +1,9 @@
 // The proof sheet, which sets each clue beside its answer.
 import ./answer_key { index_by_entry }
 import ./clue_words
-import ./clues { entries_of, resolve }
 import ./crossword { Clue, Crossword, Entry }
 import ./grid { Answer, Direction }
+import ./links { entries_of, resolve }
 
 const max_answer_chars = 100
 
