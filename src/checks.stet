@@ -148,7 +148,7 @@ pub spec fn is_unsolved(crossword: Crossword, grid: Grid, at: Position) -> Bool 
 }
 
 // The square is playable in the puzzle, but a block or a void in the solution.
-pub spec fn has_misplaced_gap(crossword: Crossword, at: Position) -> Bool {
+pub spec fn is_misplaced_gap(crossword: Crossword, at: Position) -> Bool {
   rows = crossword.solution else return false
   is_in_puzzle(crossword, at)
     and crossword.cells[at.row][at.column].kind == :playable
@@ -157,16 +157,17 @@ pub spec fn has_misplaced_gap(crossword: Crossword, at: Position) -> Bool {
     and rows[at.row][at.column].kind != :playable
 }
 
-pub spec fn reports_misplaced_gap(fault: Fault, at: Position) -> Bool {
+// The fault is at this square, and its words say that it's a misplaced gap.
+pub spec fn is_worded_as_gap(fault: Fault, at: Position) -> Bool {
   fault.at == at
     and (fault.message == "is playable in the puzzle, but a block in the solution"
       or fault.message == "is playable in the puzzle, but a void in the solution")
 }
 
-// One of the faults reports it, with the topic that keeps it on the list.
-pub spec fn marks_misplaced_gap(faults: [Fault], at: Position) -> Bool {
+// One of the faults reports a misplaced gap here, with the topic that keeps it on the list.
+pub spec fn has_unfoldable_gap_fault(faults: [Fault], at: Position) -> Bool {
   any fault in faults {
-    reports_misplaced_gap(fault, at) and fault.topic == :misplaced_gap
+    is_worded_as_gap(fault, at) and fault.topic == :misplaced_gap
   }
 }
 
@@ -203,7 +204,7 @@ pub fn solution_faults(crossword: Crossword, grid: Grid) -> List<Fault> {
   }
 
   claim every at: Position {
-    if has_misplaced_gap(crossword, at) { marks_misplaced_gap(result, at) }
+    if is_misplaced_gap(crossword, at) { has_unfoldable_gap_fault(result, at) }
   }
 
   if crossword.solution is none { return [Fault { message: "the file has no solution grid" }] }
@@ -216,16 +217,14 @@ pub fn solution_faults(crossword: Crossword, grid: Grid) -> List<Fault> {
       }
 
       invariant every at: Position {
-        if is_read_before(at, Position { row, column }) and has_misplaced_gap(crossword, at) {
-          marks_misplaced_gap(faults, at)
+        if is_read_before(at, Position { row, column }) and is_misplaced_gap(crossword, at) {
+          has_unfoldable_gap_fault(faults, at)
         }
       }
 
       at = Position { row, column }
-      solution = crossword.solution_at(at)
-      if solution_problem(cell, solution, grid, at) is some(message) {
-        is_gap = cell.kind == :playable and solution is some(found) and found.kind != :playable
-        faults.push(Fault { at, message, topic: if is_gap { :misplaced_gap } else { :other } })
+      if solution_fault(cell, crossword.solution_at(at), grid, at) is some(fault) {
+        faults.push(fault)
       }
     }
   }
@@ -233,13 +232,28 @@ pub fn solution_faults(crossword: Crossword, grid: Grid) -> List<Fault> {
   faults
 }
 
-fn solution_problem(cell: Cell, found: read Solution?, grid: Grid, at: Position) -> Text? {
+fn solution_fault(cell: Cell, found: read Solution?, grid: Grid, at: Position) -> Fault? {
   require at.row >= 0, at.column >= 0
 
-  solution = found else return "is {cell.kind.phrase} in the puzzle, but missing from the solution"
-  if solution.kind != cell.kind {
-    return "is {cell.kind.phrase} in the puzzle, but {solution.kind.phrase} in the solution"
+  solution = found else {
+    message = "is {cell.kind.phrase} in the puzzle, but missing from the solution"
+    return Fault { at, message }
   }
+
+  if solution.kind != cell.kind {
+    return Fault {
+      at,
+      message: "is {cell.kind.phrase} in the puzzle, but {solution.kind.phrase} in the solution",
+      topic: if cell.kind == :playable { :misplaced_gap } else { :other },
+    }
+  }
+
+  Fault { at, message: try value_problem(cell, solution, grid, at) }
+}
+
+// What's wrong with the values of a square that's of the same kind in both grids.
+fn value_problem(cell: Cell, solution: Solution, grid: Grid, at: Position) -> Text? {
+  require at.row >= 0, at.column >= 0
 
   values = solution.across + solution.down
   if cell.kind != :playable {

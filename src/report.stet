@@ -110,8 +110,8 @@ pub fn check(source: [u8], should_proofread: Bool = false) -> Report fails ipuz.
   // So is a misplaced gap's.
   claim if succeeds and ipuz.read(source) returns read {
     every at: Position {
-      if checks.has_misplaced_gap(read.crossword, at) {
-        checks.marks_misplaced_gap(result.faults, at)
+      if checks.is_misplaced_gap(read.crossword, at) {
+        checks.has_unfoldable_gap_fault(result.faults, at)
       }
     }
   }
@@ -153,10 +153,8 @@ pub proof fn misnumbered_squares_are_listed(source: [u8], should_proofread: Bool
 pub proof fn misplaced_gaps_are_listed(source: [u8], should_proofread: Bool, at: Position) {
   claim if ipuz.read(source) returns read
       and check(source, should_proofread) returns checked
-      and checks.has_misplaced_gap(read.crossword, at) {
-    any listed in faults.fold_repeats(checked.faults) {
-      checks.reports_misplaced_gap(listed.fault, at)
-    }
+      and checks.is_misplaced_gap(read.crossword, at) {
+    any listed in faults.fold_repeats(checked.faults) { checks.is_worded_as_gap(listed.fault, at) }
   }
 }
 
@@ -206,7 +204,7 @@ fn disagreements(crossword: Crossword, grid: Grid, should_proofread: Bool) -> Li
   }
 
   claim every at: Position {
-    if checks.has_misplaced_gap(crossword, at) { checks.marks_misplaced_gap(result, at) }
+    if checks.is_misplaced_gap(crossword, at) { checks.has_unfoldable_gap_fault(result, at) }
   }
 
   checks.size_faults(crossword)
