@@ -1,12 +1,14 @@
 // Runs every check on a file, and words the result.
+part report_claims
+
 import printf
 import ./answer_key { index_by_entry }
 import ./checks
 import ./clue_details
 import ./clues
-import ./crossword { Crossword, Entry }
+import ./crossword { Crossword }
 import ./faults { Fault }
-import ./grid { Answer, Grid, Position }
+import ./grid { Grid, Position }
 import ./ipuz
 import ./matching
 import ./picture
@@ -20,28 +22,6 @@ pub data Report {
   sheet: List<Text>,
 }
 
-// The rules that a crossword has to keep, given the numbers and answers that its grid implies.
-spec fn is_sound(
-  crossword: Crossword,
-  grid: Grid,
-  numbers: Map<Position, Int>,
-  answers: Map<Entry, Answer>,
-) -> Bool {
-  checks.matches_dimensions(crossword)
-    and crossword.solution is not none
-    and (every at: Position { not checks.is_misnumbered(crossword, numbers, at) })
-    and (every at: Position { not checks.is_unsolved(crossword, grid, at) })
-    and matching.are_matched(crossword.clues, answers)
-}
-
-// A disagreement with the grid that's found without proofreading.
-spec fn is_plain_fault(fault: Fault, crossword: Crossword, grid: Grid) -> Bool {
-  checks.size_faults(crossword).has(fault)
-    or checks.number_faults(crossword, grid.numbers()).has(fault)
-    or checks.solution_faults(crossword, grid).has(fault)
-    or clues.is_plain_fault(fault, crossword, grid.answers())
-}
-
 pub fn check(source: [u8], should_proofread: Bool = false) -> Report fails ipuz.Refusal {
   // Every file that can be read is checked against its own grid, and no fault is lost or added.
   claim if ipuz.read(source) returns read {
@@ -51,69 +31,17 @@ pub fn check(source: [u8], should_proofread: Bool = false) -> Report fails ipuz.
     fails
   }
 
-  // Proofreading only adds to the faults.
-  claim if succeeds and ipuz.read(source) returns read {
-    every fault: Fault {
-      if read.faults.has(fault) or is_plain_fault(fault, read.crossword, read.crossword.grid()) {
-        result.faults.has(fault)
-      } else {
-        should_proofread or not result.faults.has(fault)
-      }
-    }
-  }
-
-  // A file only passes if it's sound.
-  claim if succeeds and result.faults.is_empty() and ipuz.read(source) returns read {
-    own = read.crossword.grid()
-    read.faults.is_empty()
-      and is_sound(read.crossword, own, own.numbers(), index_by_entry(own.answers()))
-  }
-
-  // A file only passes proofreading if its clues' lengths fit and their mentions are in the grid.
-  claim if should_proofread
-      and succeeds
-      and result.faults.is_empty()
-      and ipuz.read(source) returns read {
-    proofread.are_well_worded(read.crossword, read.crossword.grid().answers())
-  }
-
-  // A sound file passes, if its clues give no answer, enumeration or cells, which could be wrong.
-  claim if not should_proofread and ipuz.read(source) returns read {
-    own = read.crossword.grid()
-    if read.faults.is_empty()
-        and is_sound(read.crossword, own, own.numbers(), index_by_entry(own.answers()))
-        and read.crossword.clues.all(clue => not clue_details.has_details(clue)) {
-      succeeds and result.faults.is_empty()
-    }
-  }
-
-  // A wrong number or solution is reported at its square, whatever else is wrong.
+  // What `disagreements` claims still holds once the faults from reading are added.
   claim if succeeds and ipuz.read(source) returns read {
     own = read.crossword.grid()
-    every at: Position {
-      if checks.is_misnumbered(read.crossword, own.numbers(), at)
-          or (read.crossword.solution is not none and checks.is_unsolved(read.crossword, own, at)) {
-        checks.reports(result.faults, at)
-      }
-    }
+    is_right_verdict(result.faults, read.faults, read.crossword, own, should_proofread)
+      and has_plain_faults(result.faults, read.faults, read.crossword, own, should_proofread)
+      and reports_unsolved_squares(result.faults, read.crossword, own)
   }
 
-  // A wrong number's fault is marked as one, so that it's never left off the list.
   claim if succeeds and ipuz.read(source) returns read {
-    every at: Position {
-      if checks.is_misnumbered(read.crossword, read.crossword.grid().numbers(), at) {
-        any fault in result.faults { fault.at == at and fault.topic == :misnumbering }
-      }
-    }
-  }
-
-  // So is a misplaced gap's.
-  claim if succeeds and ipuz.read(source) returns read {
-    every at: Position {
-      if checks.is_misplaced_gap(read.crossword, at) {
-        checks.has_unfoldable_gap_fault(result.faults, at)
-      }
-    }
+    keeps_misnumberings_listed(result.faults, read.crossword, read.crossword.grid().numbers())
+      and keeps_gaps_listed(result.faults, read.crossword)
   }
 
   reading = ipuz.read(source)
@@ -129,35 +57,6 @@ pub fn check(source: [u8], should_proofread: Bool = false) -> Report fails ipuz.
   }
 }
 
-// A file has every fault with the option that it has without.
-pub proof fn proofreading_keeps_faults(source: [u8]) {
-  claim if ipuz.read(source) returns _
-      and check(source, false) returns plain
-      and check(source, true) returns proofread {
-    every fault in plain.faults { proofread.faults.has(fault) }
-  }
-}
-
-// However many faults are alike, a misnumbered square is on the list by its position.
-pub proof fn misnumbered_squares_are_listed(source: [u8], should_proofread: Bool, at: Position) {
-  claim if ipuz.read(source) returns read
-      and check(source, should_proofread) returns checked
-      and checks.is_misnumbered(read.crossword, read.crossword.grid().numbers(), at) {
-    any listed in faults.fold_repeats(checked.faults) {
-      listed.fault.at == at and listed.fault.topic == :misnumbering
-    }
-  }
-}
-
-// So is a playable square that's a block or a void in the solution.
-pub proof fn misplaced_gaps_are_listed(source: [u8], should_proofread: Bool, at: Position) {
-  claim if ipuz.read(source) returns read
-      and check(source, should_proofread) returns checked
-      and checks.is_misplaced_gap(read.crossword, at) {
-    any listed in faults.fold_repeats(checked.faults) { checks.is_worded_as_gap(listed.fault, at) }
-  }
-}
-
 fn disagreements(crossword: Crossword, grid: Grid, should_proofread: Bool) -> List<Fault> {
   // No check's findings are lost on the way to the verdict.
   claim every fault in checks.size_faults(crossword) { result.has(fault) }
@@ -167,45 +66,11 @@ fn disagreements(crossword: Crossword, grid: Grid, should_proofread: Bool) -> Li
     result.has(fault)
   }
 
-  claim if result.is_empty() {
-    is_sound(crossword, grid, grid.numbers(), index_by_entry(grid.answers()))
-  }
-
-  claim if result.is_empty() and should_proofread {
-    proofread.are_well_worded(crossword, grid.answers())
-  }
-
-  // Proofreading only adds to the faults.
-  claim every fault: Fault {
-    if is_plain_fault(fault, crossword, grid) {
-      result.has(fault)
-    } else {
-      should_proofread or not result.has(fault)
-    }
-  }
-
-  claim if not should_proofread
-      and is_sound(crossword, grid, grid.numbers(), index_by_entry(grid.answers()))
-      and crossword.clues.all(clue => not clue_details.has_details(clue)) {
-    result.is_empty()
-  }
-
-  claim every at: Position {
-    if checks.is_misnumbered(crossword, grid.numbers(), at)
-        or (crossword.solution is not none and checks.is_unsolved(crossword, grid, at)) {
-      checks.reports(result, at)
-    }
-  }
-
-  claim every at: Position {
-    if checks.is_misnumbered(crossword, grid.numbers(), at) {
-      any fault in result { fault.at == at and fault.topic == :misnumbering }
-    }
-  }
-
-  claim every at: Position {
-    if checks.is_misplaced_gap(crossword, at) { checks.has_unfoldable_gap_fault(result, at) }
-  }
+  claim is_right_verdict(result, [], crossword, grid, should_proofread)
+  claim has_plain_faults(result, [], crossword, grid, should_proofread)
+  claim reports_unsolved_squares(result, crossword, grid)
+  claim keeps_misnumberings_listed(result, crossword, grid.numbers())
+  claim keeps_gaps_listed(result, crossword)
 
   checks.size_faults(crossword)
     + checks.number_faults(crossword, grid.numbers())
